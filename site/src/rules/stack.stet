@@ -1,0 +1,55 @@
+// What a stack of fragments says, and whether it's accepted. A stack is listed from the bottom up.
+import ./fragment { Fragment, fits }
+import ./ogham { Group, Mark, find_groups, is_whole_run, spell }
+
+// A join leaves no trace here, which is how strokes on either side of it come to be one letter.
+pub fn marks_of(stack: [Fragment]) -> List<Mark> { stack.flat_map(fragment => fragment.marks) }
+
+pub fn groups_of(stack: [Fragment]) -> List<Group> { find_groups(marks_of(stack)) }
+
+pub fn reading_of(stack: [Fragment]) -> Text { spell(groups_of(stack)) }
+
+pub fn count_misfits(stack: [Fragment]) -> Int {
+  claim (result == 0) == breaks_fit(stack)
+
+  var misfits = 0
+  for at in 1..stack.size {
+    if not fits(stack[at - 1], stack[at]) { misfits += 1 }
+  }
+
+  misfits
+}
+
+pub spec fn breaks_fit(stack: [Fragment]) -> Bool {
+  every at in 1..stack.size { fits(stack[at - 1], stack[at]) }
+}
+
+// Whether there are more than five like strokes in a row, anywhere.
+pub spec fn has_six_in_a_row(marks: [Mark]) -> Bool {
+  any start in 0..marks.size - 5 {
+    marks[start] != :blank and (every at in start..start + 6 { marks[at] == marks[start] })
+  }
+}
+
+// If several things are wrong with a stack, its verdict is the first of them in this order.
+pub type Verdict = misfit | unreadable | no_answer | accepted
+
+// Nothing else counts: not which fragments were used, nor how the stone was first broken.
+pub fn judge(stack: [Fragment], answers: [Text]) -> Verdict {
+  claim (result == :accepted)
+    == (breaks_fit(stack)
+      and not has_six_in_a_row(marks_of(stack))
+      and answers.has(reading_of(stack)))
+  claim (result == :misfit) == not breaks_fit(stack)
+  claim (result == :unreadable) == (breaks_fit(stack) and has_six_in_a_row(marks_of(stack)))
+
+  if count_misfits(stack) > 0 { return :misfit }
+  if not is_readable(marks_of(stack)) { return :unreadable }
+  if answers.has(reading_of(stack)) { :accepted } else { :no_answer }
+}
+
+fn is_readable(marks: [Mark]) -> Bool {
+  claim result == not has_six_in_a_row(marks)
+
+  find_groups(marks).all(group => group.letter() is not none)
+}
