@@ -6,6 +6,8 @@ pub data Piece { key number: Int, fragment: Fragment }
 
 pub fn Piece.turned(self) -> Piece { Piece { number: @number, fragment: @fragment.turned() } }
 
+pub fn fragments_of(pieces: [Piece]) -> List<Fragment> { pieces.map(piece => piece.fragment) }
+
 // A position counts the other pieces that come first, which in the stack are those below.
 pub type Place = in_stack(Size) | in_tray(Size)
 
@@ -17,8 +19,6 @@ pub fn Board.new(fragments: [Fragment]) -> Board {
   tray = List.filled_by(fragments.size, at => Piece { number: at + 1, fragment: fragments[at] })
   Board { stack: [], tray }
 }
-
-pub fn Board.stacked_fragments(self) -> List<Fragment> { @stack.map(piece => piece.fragment) }
 
 // A position that's past the end means the end.
 pub fn Board.move(edit self, number: Int, to: Place) {

@@ -13,7 +13,7 @@ test "a piece can go on top of the stack, under it, within it and back to the tr
   board.move(3, :in_stack(9))
   board.move(1, :in_stack(0))
   expect numbers(board.stack) == [1, 2, 3] and board.tray.is_empty()
-  expect reading_of(board.stacked_fragments()) == "BOT"
+  expect reading_of(fragments_of(board.stack)) == "BOT"
 
   board.move(1, :in_stack(1))
   expect numbers(board.stack) == [2, 1, 3]
@@ -28,9 +28,9 @@ test "a piece can be turned in the tray or in the stack" {
   board.turn(3)
   board.move(3, :in_stack(0))
   board.move(1, :in_stack(0))
-  expect reading_of(board.stacked_fragments()) == "S"
+  expect reading_of(fragments_of(board.stack)) == "S"
   board.turn(1)
-  expect reading_of(board.stacked_fragments()) == "HF"
+  expect reading_of(fragments_of(board.stack)) == "HF"
 }
 
 test "a number that no piece has changes nothing" {
