@@ -11,9 +11,17 @@
   --mist: #b4c0cf;
   --rust: #ff9c85;
   --moss: #a9d8a0;
+  --panel: #0b1220b8;
+  --panel-edge: #ffffff1c;
 
   /* How far the foot of the stone is above the bottom of the landscape. */
   --ground: 64px;
 }
 
 body { margin: 0; background: #0d1526; color: var(--chalk) }
+
+h2 { margin: 0; color: var(--mist); font: 600 0.75rem var(--font-sans); letter-spacing: 0.12em; text-transform: uppercase }
+
+@media (prefers-reduced-motion: reduce) {
+  *, ::before { animation: none !important; transition: none !important }
+}

@@ -1,15 +1,13 @@
-import ./drawing/landscape { Landscape }
-import ./drawing/stone { FragmentPicture, StonePaints }
+import widgets/tooltips
+import ./drawing/stone { StonePaints }
 import ./rules/practice
+import ./views/game { Game }
 
 view Page() {
-  <main class="dark">
+  <div class="page dark">
+    <header><h1>"The Broken Ogham Stone"</h1></header>
+    <Game puzzle={practice.stones[0]}/>
     <StonePaints/>
-    <Landscape is_sun_up={false}/>
-    for at, fragment in practice.stones[0].fragments key at {
-      <div style.width="200px" style.margin="3rem">
-        <FragmentPicture fragment={fragment} grain={at}/>
-      </div>
-    }
-  </main>
+    <tooltips.Tooltips/>
+  </div>
 }

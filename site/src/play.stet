@@ -1,0 +1,59 @@
+// The state of one attempt at one stone.
+import extra/sortable
+import ./rules/board { Board, Piece, Place, fragments_of }
+import ./rules/puzzle { Puzzle }
+import ./rules/stack { Verdict, groups_of, judge }
+
+// The two lists that pieces move between, from left to right as the arrow keys expect.
+pub const tray_list = 0
+pub const stack_list = 1
+
+pub helper play(puzzle: Puzzle) {
+  pub var board = Board(puzzle.fragments)
+
+  // The piece that has just been turned, which is drawn spinning into place.
+  pub var spinning: Int? = none
+
+  // The page lists the stack from the top down.
+  live lists = [@board.tray, @board.stack.reversed()]
+
+  pub live sorter = sortable.board(
+    @lists,
+    piece => piece.number,
+    piece => "fragment {piece.number}",
+    on.move: move(value.id, place_of(value, @board)),
+  )
+
+  // The stack as it will be if the piece that's being held is dropped where it is.
+  pub live shown: List<Piece> = stack_after(@sorter.planned, @board)
+  pub live groups = groups_of(fragments_of(@shown))
+  pub live verdict: Verdict = judge(fragments_of(@shown), puzzle.answers)
+
+  // A stone isn't restored until its last piece has been let go of.
+  pub live is_restored = @verdict == :accepted and @shown == @board.stack
+
+  fn move(number: Int, to: Place) {
+    @spinning = none
+    @board.move(number, to)
+  }
+
+  pub fn put_on_top(number: Int) { move(number, :in_stack(@board.stack.size)) }
+
+  pub fn take_off(number: Int) { move(number, :in_tray(@board.tray.size)) }
+
+  pub fn turn(number: Int) {
+    @board.turn(number)
+    @spinning = number
+  }
+}
+
+fn place_of(move: sortable.Move<Int>, board: Board) -> Place {
+  if move.to.list == tray_list { return :in_tray(move.to.index) }
+  others = board.stack.count(piece => piece.number != move.id)
+  :in_stack(others - move.to.index)
+}
+
+fn stack_after(planned: sortable.Move<Int>?, take board: Board) -> List<Piece> {
+  if planned is some(move) { board.move(move.id, place_of(move, board)) }
+  board.stack
+}

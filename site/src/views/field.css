@@ -1,0 +1,135 @@
+/* --unit is the length of one of a picture's units. The loose fragments need room between them,
+   so they may be smaller than those on the stone. */
+.field {
+  --button: 32px;
+  --largest-unit: 1.15px;
+  display: grid;
+  grid-template-columns: auto 1fr;
+  min-height: var(--field-height);
+}
+
+.tray {
+  --unit: min(var(--largest-unit) * 0.8, (var(--field-height) - 84px) / (var(--full-height) + var(--pieces) * 42));
+  display: flex;
+  flex-direction: column;
+  margin-block: 8px 20px;
+  padding: 14px 16px 0;
+  border: 1px solid var(--panel-edge);
+  border-radius: 16px;
+  background: var(--panel);
+}
+
+.stone {
+  --unit: min(var(--largest-unit), (var(--field-height) - var(--ground) - 50px) / var(--full-height));
+  display: flex;
+  padding-bottom: var(--ground);
+}
+
+section { position: relative }
+
+.note {
+  position: absolute;
+  margin: 0;
+  color: var(--mist);
+  text-align: center;
+  pointer-events: none;
+}
+
+.tray .note { inset: 45% 16px auto }
+
+.stone .note {
+  inset: auto 0 var(--ground);
+  display: grid;
+  place-items: center;
+  box-sizing: border-box;
+  width: calc(184 * var(--unit));
+  height: calc(260 * var(--unit));
+  margin-inline: auto;
+  padding: 12px;
+  border: 2px dashed #f1eee260;
+  border-radius: 45% 45% 6px 6px / 18% 18% 6px 6px;
+  color: var(--chalk);
+}
+
+/* The sortable lists lose their boxes, and each row's handle is spread over its fragment. */
+section :global(.sortable) { display: flex; flex: 1; flex-direction: column; margin: 0; padding: 0 }
+.stone :global(.sortable) { align-items: center; justify-content: end; gap: 0 }
+
+.tray :global(.sortable) {
+  gap: calc(42 * var(--unit));
+  width: calc(200 * var(--unit) + 2 * var(--button) + 12px);
+  padding-block: calc(24 * var(--unit));
+}
+
+section :global(.sortable-row), section :global(.sortable-gap) {
+  flex: none;
+  width: calc(200 * var(--unit));
+  min-height: 0;
+  padding: 0;
+  border: 0;
+  background: none;
+  box-shadow: none;
+  overflow: visible;
+}
+
+section :global(.sortable-row:not(.lifted)) { position: relative }
+section :global(.sortable-row.lifted) { filter: drop-shadow(0 10px 12px #000a) }
+section :global(.sortable-gap) { border-radius: 8px; background: #f3cd7a28; outline: 2px dashed #f3cd7a90; outline-offset: -2px }
+
+section :global(.sortable-handle) {
+  position: absolute;
+  inset: 0;
+  z-index: 1;
+  width: 100%;
+  height: 100%;
+  margin: 0;
+  background: none;
+}
+
+section :global(.sortable-handle::before) { content: none }
+section :global(.sortable-handle:hover) + .piece .body { filter: brightness(1.12) }
+section :global(.lifted) .buttons { display: none }
+
+.piece { position: relative; flex: 1 }
+.body { position: relative }
+.spinning { animation: spin 0.35s ease-out }
+
+@keyframes spin {
+  from { rotate: -180deg }
+  50% { scale: 0.85 }
+}
+
+.number {
+  position: absolute;
+  top: 50%;
+  left: 13%;
+  translate: -50% -50%;
+  color: #23272b;
+  font: italic 600 max(11px, 14 * var(--unit)) var(--font-heading);
+}
+
+.buttons {
+  position: absolute;
+  top: 50%;
+  left: calc(100% + 6px);
+  display: flex;
+  gap: 6px;
+  translate: 0 -50%;
+  transition: opacity 0.6s;
+}
+
+.buttons button {
+  width: var(--button);
+  height: var(--button);
+  min-height: 0;
+  padding: 0;
+  border: 1px solid #ffffff26;
+  border-radius: 50%;
+  background: #0d152699;
+  color: var(--chalk);
+}
+
+.buttons button:hover { border-color: var(--gold); color: var(--gold) }
+
+.restored .stone { --cut: #ffe29a; --cut-light: drop-shadow(0 0 1px #3a2300) drop-shadow(0 0 5px #e88f10) }
+.restored .stone .buttons:not(:hover, :focus-within) { opacity: 0.35 }

@@ -1,0 +1,82 @@
+// The hillside, where the loose fragments lie and the stone is raised.
+import icons { Icon }
+import extra/sortable
+import ../drawing/shapes
+import ../drawing/stone { FragmentPicture }
+import ../play { play, stack_list, tray_list }
+import ../rules/board { Piece }
+
+pub view Field(game: play) {
+  // The styles scale the stone by these, so that it fits the window with every piece on it.
+  live pieces = game.board.stack + game.board.tray
+  live full_height = @pieces.sum(piece => shapes.height(piece.fragment))
+
+  <div
+    class="field"
+    class.restored={game.is_restored}
+    style.--full-height={@full_height}
+    style.--pieces={@pieces.size}
+  >
+    <section class="tray">
+      <h2>"Fragments"</h2>
+      <sortable.Column board={game.sorter} index={tray_list} label="the loose fragments">
+        view row(piece) {
+          <PieceRow game={game} piece={piece} is_stacked={false}/>
+        }
+      </sortable.Column>
+      if game.board.tray.is_empty() { <p class="note">"They're all on the stone."</p> }
+    </section>
+    <section class="stone">
+      <h2 class="sr-only">"The stone"</h2>
+      <sortable.Column board={game.sorter} index={stack_list} label="the stone">
+        view row(piece) {
+          <PieceRow game={game} piece={piece} is_stacked={true}/>
+        }
+      </sortable.Column>
+      if game.shown.is_empty() {
+        <p class="note">"Drag a fragment here to start the stone."</p>
+      }
+    </section>
+  </div>
+}
+
+view PieceRow(game: play, piece: Piece, is_stacked: Bool) {
+  live number = piece.number
+
+  <div class="piece">
+    // A new key starts the animation again at each turn.
+    <div class="body" class.spinning={game.spinning == @number} key={piece.fragment}>
+      <FragmentPicture fragment={piece.fragment} grain={@number}/>
+      <span class="number" aria-hidden="true">{@number}</span>
+    </div>
+    <PieceButtons game={game} number={@number} is_stacked={is_stacked}/>
+  </div>
+}
+
+view PieceButtons(game: play, number: Int, is_stacked: Bool) {
+  // The piece is drawn afresh in the other list, so the focus has to be sent after it.
+  fn send_across() {
+    if is_stacked { game.take_off(number) } else { game.put_on_top(number) }
+    Window.focus("send-{number}")
+  }
+
+  <div class="buttons">
+    <button
+      aria-label="Turn fragment {number} over"
+      data-tip="Turn over"
+      on.click={game.turn(number)}
+    >
+      <Icon name={icons.rotate_cw}/>
+    </button>
+    <button
+      id="send-{number}"
+      aria-label={
+        if is_stacked { "Take fragment {number} off" } else { "Put fragment {number} on top" }
+      }
+      data-tip={if is_stacked { "Take off" } else { "Put on top" }}
+      on.click={send_across()}
+    >
+      <Icon name={if is_stacked { icons.x } else { icons.arrow_right }}/>
+    </button>
+  </div>
+}
