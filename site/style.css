@@ -11,7 +11,7 @@
   --mist: #b4c0cf;
   --rust: #ff9c85;
   --moss: #a9d8a0;
-  --panel: #0b1220b8;
+  --panel: #0b1220d0;
   --panel-edge: #ffffff1c;
 
   /* How far the foot of the stone is above the bottom of the landscape. */
@@ -21,6 +21,8 @@
 body { margin: 0; background: #0d1526; color: var(--chalk) }
 
 h2 { margin: 0; color: var(--mist); font: 600 0.75rem var(--font-sans); letter-spacing: 0.12em; text-transform: uppercase }
+
+.panel { padding: 14px 16px; border: 1px solid var(--panel-edge); border-radius: 16px; background: var(--panel) }
 
 @media (prefers-reduced-motion: reduce) {
   *, ::before { animation: none !important; transition: none !important }

@@ -1,5 +1,5 @@
 import test_tabs { css, open_tab, wait }
-import ./player { hold_over, is_restored, loose, raise, stacked }
+import ./player { hold_over, is_restored, loose, raise, reading, stacked, verdict }
 
 with test_tabs
 
@@ -73,4 +73,64 @@ test "tapping a fragment and then the hillside puts it there" {
   tab.tap("Move fragment 2")
   tab.tap(css(".stone .sortable"))
   expect stacked(tab) == "2"
+}
+
+test "the reading and the verdict follow the stone as it's raised" {
+  tab = open_tab("/")
+  expect tab.texts(css(".riddle")) == ["It climbs over the hill each morning. 3 letters"]
+  expect reading(tab) == "" and verdict(tab) == "Nothing is standing yet."
+  raise(tab, [2])
+  expect reading(tab) == "S" and verdict(tab) == "Find a fragment that fits this one."
+  raise(tab, [1])
+  expect reading(tab) == "S U" and verdict(tab) == "The breaks fit so far."
+  raise(tab, [3])
+  expect reading(tab) == "S U N"
+  expect verdict(tab) == "The breaks fit, and the word answers the clue."
+  expect tab.is_visible("In Irish, the sun is grian.")
+}
+
+test "the right word isn't accepted while its joins don't fit" {
+  tab = open_tab("/")
+  raise(tab, [2, -1, 3])
+  expect reading(tab) == "S U N" and not is_restored(tab)
+  expect verdict(tab) == "That's the word, but 2 joins don't fit."
+  expect tab.count(css(".misfit")) == 2
+
+  tab.click("Turn fragment 1 over")
+  expect is_restored(tab) and tab.count(css(".misfit")) == 0
+}
+
+test "nine strokes together are marked unreadable" {
+  tab = open_tab("/")
+  raise(tab, [3, 2])
+  expect reading(tab) == "?" and tab.count(css(".letters .unreadable")) == 1
+  expect verdict(tab)
+    == "1 join doesn't fit. A group of 9 strokes is unreadable. No letter has more than five."
+}
+
+test "the reading shows what a fragment would say before it's dropped" {
+  tab = open_tab("/")
+  raise(tab, [2])
+  hold_over(tab, 1, css(".stone .sortable"), 30.0)
+  expect tab.texts(css(".letters li")) == ["S", "U"]
+  tab.press("escape")
+  wait(1s)
+  expect reading(tab) == "S"
+}
+
+test "a fragment's picture and its description change sides when it's turned" {
+  tab = open_tab("/")
+  raise(tab, [2])
+  expect tab.is_visible("From the bottom: worn end, 4 to the right, a gap, hill break.")
+  edge = tab.bounding_box(css(".stone .fragment"))
+  middle = edge.x + edge.width / 2.0
+  cuts = tab.bounding_box(css(".stone .cuts"))
+  expect cuts.x > middle - 5.0
+
+  tab.click("Turn fragment 2 over")
+  wait(1s)
+  expect reading(tab) == "C"
+  expect tab.is_visible("From the bottom: dale break, a gap, 4 to the left, worn end.")
+  turned_cuts = tab.bounding_box(css(".stone .cuts"))
+  expect turned_cuts.x + turned_cuts.width < middle + 5.0
 }

@@ -22,3 +22,12 @@ pub fn hold_over(tab: BrowserTab, number: Int, target: Str, y: F64) {
 }
 
 pub fn is_restored(tab: BrowserTab) -> Bool { tab.count(css(".sun-up")) == 1 }
+
+// The reading, with a space between letters. The labels beside the stone have to agree with it.
+pub fn reading(tab: BrowserTab) -> Text {
+  letters = tab.texts(css(".letters li"))
+  expect tab.texts(css(".bracket text")).sorted() == letters.sorted()
+  letters.join(" ")
+}
+
+pub fn verdict(tab: BrowserTab) -> Text { tab.texts(css(".verdict")).join(" ") }

@@ -13,10 +13,7 @@
   display: flex;
   flex-direction: column;
   margin-block: 8px 20px;
-  padding: 14px 16px 0;
-  border: 1px solid var(--panel-edge);
-  border-radius: 16px;
-  background: var(--panel);
+  padding-bottom: 0;
 }
 
 .stone {
@@ -88,9 +85,9 @@ section :global(.sortable-handle) {
 
 section :global(.sortable-handle::before) { content: none }
 section :global(.sortable-handle:hover) + .piece .body { filter: brightness(1.12) }
-section :global(.lifted) .buttons { display: none }
+section :global(.lifted) :is(.buttons, .annotations) { display: none }
 
-.piece { position: relative; flex: 1 }
+.piece { position: relative; flex: 1; margin-bottom: calc(var(--lift) * var(--unit)) }
 .body { position: relative }
 .spinning { animation: spin 0.35s ease-out }
 

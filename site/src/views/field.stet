@@ -1,10 +1,13 @@
 // The hillside, where the loose fragments lie and the stone is raised.
 import icons { Icon }
 import extra/sortable
+import ../drawing/margin
 import ../drawing/shapes
 import ../drawing/stone { FragmentPicture }
 import ../play { play, stack_list, tray_list }
-import ../rules/board { Piece }
+import ../rules/board { Piece, fragments_of }
+import ../wording { describe_fragment }
+import ./annotations { Annotations }
 
 pub view Field(game: play) {
   // The styles scale the stone by these, so that it fits the window with every piece on it.
@@ -17,7 +20,7 @@ pub view Field(game: play) {
     style.--full-height={@full_height}
     style.--pieces={@pieces.size}
   >
-    <section class="tray">
+    <section class="tray panel">
       <h2>"Fragments"</h2>
       <sortable.Column board={game.sorter} index={tray_list} label="the loose fragments">
         view row(piece) {
@@ -42,15 +45,28 @@ pub view Field(game: play) {
 
 view PieceRow(game: play, piece: Piece, is_stacked: Bool) {
   live number = piece.number
+  live position = game.shown.find_where(other => other.number == @number)
 
-  <div class="piece">
+  <div class="piece" style.--lift={lift_under(game.board.stack, @number)}>
     // A new key starts the animation again at each turn.
     <div class="body" class.spinning={game.spinning == @number} key={piece.fragment}>
       <FragmentPicture fragment={piece.fragment} grain={@number}/>
       <span class="number" aria-hidden="true">{@number}</span>
     </div>
+    <span class="sr-only">{describe_fragment(piece.fragment)}</span>
+    if @position is some(position) {
+      <div class="annotations">
+        <Annotations stack={fragments_of(game.shown)} position={position}/>
+      </div>
+    }
     <PieceButtons game={game} number={@number} is_stacked={is_stacked}/>
   </div>
+}
+
+// This goes by the board and not by a drag in progress, so that rows stay still under the pointer.
+fn lift_under(stack: [Piece], number: Int) -> Int {
+  at = stack.find_where(piece => piece.number == number) else return 0
+  if at == 0 { 0 } else { margin.lift(stack[at - 1].fragment, stack[at].fragment) }
 }
 
 view PieceButtons(game: play, number: Int, is_stacked: Bool) {

@@ -3,12 +3,24 @@ import ../drawing/landscape { Landscape }
 import ../play { play }
 import ../rules/puzzle { Puzzle }
 import ./field { Field }
+import ./reading { Reading }
 
 pub view Game(puzzle: Puzzle) {
   live game = play(puzzle)
 
   <main>
     <Landscape is_sun_up={@game.is_restored}/>
-    <Field game={@game}/>
+    <section class="clue panel">
+      <h2>{puzzle.title}</h2>
+      <p class="riddle">
+        "{puzzle.clue} "
+        if puzzle.answers.first() is some(answer) { <small>"{answer.size} letters"</small> }
+      </p>
+      <p class="advice">
+        {if @game.is_restored { puzzle.afterword } else { puzzle.advice }}
+      </p>
+    </section>
+    <div class="hillside"><Field game={@game}/></div>
+    <div class="desk panel"><Reading game={@game} puzzle={puzzle}/></div>
   </main>
 }
