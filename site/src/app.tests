@@ -100,12 +100,10 @@ test "the right word isn't accepted while its joins don't fit" {
   expect is_restored(tab) and tab.count(css(".misfit")) == 0
 }
 
-test "nine strokes together are marked unreadable" {
+test "strokes don't merge across the bare stone of a worn end" {
   tab = open_tab("/")
   raise(tab, [3, 2])
-  expect reading(tab) == "?" and tab.count(css(".letters .unreadable")) == 1
-  expect verdict(tab)
-    == "1 join doesn't fit. A group of 9 strokes is unreadable. No letter has more than five."
+  expect reading(tab) == "N S" and verdict(tab) == "1 join doesn't fit."
 }
 
 test "the reading shows what a fragment would say before it's dropped" {
@@ -121,7 +119,7 @@ test "the reading shows what a fragment would say before it's dropped" {
 test "a fragment's picture and its description change sides when it's turned" {
   tab = open_tab("/")
   raise(tab, [2])
-  expect tab.is_visible("From the bottom: worn end, 4 to the right, a gap, hill break.")
+  expect tab.is_visible("From the bottom: worn end, a gap, 4 to the right, a gap, hill break.")
   edge = tab.bounding_box(css(".stone .fragment"))
   middle = edge.x + edge.width / 2.0
   cuts = tab.bounding_box(css(".stone .cuts"))
@@ -130,7 +128,7 @@ test "a fragment's picture and its description change sides when it's turned" {
   tab.click("Turn fragment 2 over")
   wait(1s)
   expect reading(tab) == "C"
-  expect tab.is_visible("From the bottom: dale break, a gap, 4 to the left, worn end.")
+  expect tab.is_visible("From the bottom: dale break, a gap, 4 to the left, a gap, worn end.")
   turned_cuts = tab.bounding_box(css(".stone .cuts"))
   expect turned_cuts.x + turned_cuts.width < middle + 5.0
 }

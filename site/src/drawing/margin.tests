@@ -5,8 +5,8 @@ test "two breaks always touch, and leave a plain gap exactly when they don't fit
   below: Break,
   above: Break,
 ) {
-  lower = Fragment { bottom: :worn, marks: [:notch], top: :broken(below) }
-  upper = Fragment { bottom: :broken(above), marks: [:notch], top: :worn }
+  lower = Fragment { bottom: :worn, marks: [:blank, :notch], top: :broken(below) }
+  upper = Fragment { bottom: :broken(above), marks: [:notch, :blank], top: :worn }
   gaps =
     List.filled_by(profile_points, at => above.profile[at] + lift(lower, upper) - below.profile[at])
   expect gaps.min() == 0
@@ -14,9 +14,9 @@ test "two breaks always touch, and leave a plain gap exactly when they don't fit
 }
 
 test "a split letter's bracket runs through the join, and is labeled once" {
-  stack = ["worn o.>> hill", "hill >>> worn"].map(parse_fragment)
+  stack = ["worn .o.>> hill", "hill >>>. worn"].map(parse_fragment)
   spans = [0, 1].map(at => brackets(stack, at).map(it => (it.bottom, it.top, it.label_height)))
-  expect spans[0] == [(46, 58, some(52)), (86, 122, none)]
+  expect spans[0] == [(48, 60, some(54)), (88, 124, none)]
   expect spans[1] == [(0, 56, some(10))]
 }
 

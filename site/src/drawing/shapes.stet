@@ -7,7 +7,7 @@ import ../rules/ogham { Mark }
 pub const step = 20
 
 // The bare stone between a worn end and the nearest step.
-const worn_margin = 42
+const worn_margin = 24
 
 const half_width = 90
 const profile_xs = [-90, -76, -62, -48, -24, 0, 24, 48, 62, 76, 90]

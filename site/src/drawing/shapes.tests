@@ -33,7 +33,8 @@ fn edge_height(edge: [Point], x: Int) -> F64 {
 test "no break runs through a stroke" {
   for end in ends {
     for mark in parse_marks("></o") {
-      fragment = Fragment { bottom: end, marks: [mark], top: end }
+      marks: List<Mark> = if end == :worn { [:blank, mark, :blank] } else { [mark] }
+      fragment = Fragment { bottom: end, marks, top: end }
       for point in cut_ends(fragment) {
         expect F64(point.y) >= edge_height(bottom_edge(fragment), point.x) + 3.0
         expect F64(point.y) <= edge_height(top_edge(fragment), point.x) - 3.0

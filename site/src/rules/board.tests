@@ -2,7 +2,7 @@ import ./fragment { parse_fragment }
 import ./stack { reading_of }
 
 fn new_board() -> Board {
-  Board(["worn > hill", "hill oo saw", "saw <<< worn"].map(parse_fragment))
+  Board(["worn .> hill", "hill oo saw", "saw <<< hill"].map(parse_fragment))
 }
 
 fn numbers(pieces: [Piece]) -> List<Int> { pieces.map(piece => piece.number) }

@@ -38,8 +38,10 @@ fn End.turned(self) -> End {
   }
 }
 
-// A fragment as it lies now, with its marks from the bottom up.
+// A fragment as it lies now, with its marks from the bottom up. The stone is bare at a worn end, so
+// strokes never merge across one.
 pub data Fragment { bottom: End, marks: List<Mark>, top: End }
+  where (bottom != :worn or marks.first() == :blank) and (top != :worn or marks.last() == :blank)
 
 table turned_mark(mark: Mark) -> Mark {
   :right  => :left
@@ -85,7 +87,7 @@ pub proof fn a_join_fits_either_way_up(lower: Fragment, upper: Fragment) {
   claim fits(lower, upper) == fits(upper.turned(), lower.turned())
 }
 
-// Reads a fragment that's written in source code, from the bottom up, such as "worn >>.o hill".
+// Reads a fragment that's written in source code, from the bottom up, such as "worn .>>.o hill".
 pub fn parse_fragment(notation: Str) -> Fragment {
   [bottom, marks, top] = notation.words().list() else panic("a fragment has three parts")
   Fragment { bottom: parse_end(bottom), marks: parse_marks(marks), top: parse_end(top) }

@@ -3,13 +3,13 @@ fn notations_fit(lower: Str, upper: Str) -> Bool {
 }
 
 test "turning a fragment over reverses its marks, swaps their sides and swaps its ends" {
-  expect parse_fragment("worn >>.o/< hill").turned() == parse_fragment("dale >/o.<< worn")
+  expect parse_fragment("worn .>>.o/< hill").turned() == parse_fragment("dale >/o.<<. worn")
   expect parse_fragment("saw ooo horns").turned() == parse_fragment("fangs ooo saw")
 }
 
 test "a break fits only its own shape" {
-  expect notations_fit("worn > hill", "hill > worn")
-  expect not notations_fit("worn > hill", "dale > worn")
-  expect not notations_fit("hill > worn", "worn > hill")
-  expect not notations_fit("hill > worn", "hill > worn")
+  expect notations_fit("worn .> hill", "hill >. worn")
+  expect not notations_fit("worn .> hill", "dale >. worn")
+  expect not notations_fit("hill >. worn", "worn .> hill")
+  expect not notations_fit("hill >. worn", "hill >. worn")
 }

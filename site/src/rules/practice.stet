@@ -7,7 +7,7 @@ pub const stones: List<Puzzle> = [
     title: "Three Pieces",
     clue: "It climbs over the hill each morning.",
     answers: ["SUN"],
-    fragments: ["hill ooo. saw", "worn >>>>. hill", "saw >>>>> worn"].map(parse_fragment),
+    fragments: ["hill ooo. saw", "worn .>>>>. hill", "saw >>>>>. worn"].map(parse_fragment),
     advice: "Stack the fragments so that their breaks fit. Ogham is read from the ground up.",
     afterword: "In Irish, the sun is grian.",
   },
@@ -15,7 +15,7 @@ pub const stones: List<Puzzle> = [
     title: "Head over Heels",
     clue: "It carries you out to the islands.",
     answers: ["BOAT"],
-    fragments: ["worn >>> slope", "horns o. slope", "fangs .oo.< worn"].map(parse_fragment),
+    fragments: ["worn .>>> slope", "horns o. slope", "fangs .oo.<. worn"].map(parse_fragment),
     advice: "Some of these lie upside down. Turn one over, and its strokes change sides.",
     afterword: "In Irish, a boat is bád.",
   },
@@ -23,7 +23,7 @@ pub const stones: List<Puzzle> = [
     title: "The Split Letter",
     clue: "It keeps the island green.",
     answers: ["RAIN"],
-    fragments: ["hill ooo.>> saw", "wave /// worn", "saw >>> worn", "wave //.o.oo hill"].map(
+    fragments: ["hill ooo.>> saw", "wave ///. worn", "saw >>>. worn", "wave //.o.oo hill"].map(
       parse_fragment
     ),
     advice: "These breaks run through letters. Like strokes that meet at a join are one letter.",
@@ -33,7 +33,9 @@ pub const stones: List<Puzzle> = [
     title: "Every Break Alike",
     clue: "It has whiskers, and basks on the rocks.",
     answers: ["SEAL"],
-    fragments: ["saw oo.< saw", "saw .>> worn", "saw oo.o saw", "saw <<< worn"].map(parse_fragment),
+    fragments: ["saw oo.< saw", "saw .>>. worn", "saw oo.o saw", "saw <<<. worn"].map(
+      parse_fragment
+    ),
     advice: "Any of these breaks fits any other, so only the strokes can guide you.",
     afterword: "In Irish, a seal is rón.",
   },
@@ -41,9 +43,9 @@ pub const stones: List<Puzzle> = [
     title: "Either Way Up",
     clue: "It sheds its antlers every spring.",
     answers: ["DEER"],
-    fragments: ["slope o.ooo fangs", "worn /// fangs", "fangs o.>> worn", "fangs //.ooo slope"].map(
-      parse_fragment
-    ),
+    fragments: [
+      "slope o.ooo fangs", "worn ./// fangs", "fangs o.>>. worn", "fangs //.ooo slope",
+    ].map(parse_fragment),
     advice: "This stone has a word on it whichever way up it stands. Only one answers the clue.",
     afterword: "In Irish, a deer is fia. Upside down, this one dances a reel.",
   },
@@ -52,7 +54,7 @@ pub const stones: List<Puzzle> = [
     clue: "A blackbird has one, and so does a bard.",
     answers: ["SONG"],
     fragments: [
-      "slope //.o slope", "hill >>.oo saw", "worn >> hill", "worn ./ slope", "hill >>.o slope",
+      "slope //.o slope", "hill >>.oo saw", "worn .>> hill", "worn ./ slope", "hill >>.o slope",
     ].map(parse_fragment),
     advice: "One fragment is from another stone. Remember that NG is a single letter.",
     afterword: "In Irish, a song is amhrán.",
@@ -73,8 +75,8 @@ pub const stones: List<Puzzle> = [
     clue: "It fishes all day, standing on one leg.",
     answers: ["HERON"],
     fragments: [
-      "slope <<.o slope", "slope o./// slope", "worn <<< slope", "slope //.o slope",
-      "slope ooo.> worn",
+      "slope <<.oo slope", "slope ///. slope", "worn .<<< slope", "slope //. slope",
+      "slope oooo.>. worn",
     ].map(parse_fragment),
     advice: "Every break fits again. Take care, since more than five strokes together can't be read.",
     afterword: "In Irish, a heron is corr réisc.",
@@ -84,7 +86,7 @@ pub const stones: List<Puzzle> = [
     clue: "A fierce beast that once roamed Ireland's woods.",
     answers: ["BOAR", "BEAR"],
     fragments: [
-      "saw /// hill", "horns oo horns", "horns o.< worn", "hill //. worn", "saw .o.o horns",
+      "saw /// hill", "horns oo horns", "horns o.<. worn", "hill //. worn", "saw .o.o horns",
     ].map(parse_fragment),
     advice: "Two notches are all that tell these beasts apart. Can you raise them both?",
     afterword: "In Irish, a boar is torc and a bear is béar.",
@@ -94,7 +96,7 @@ pub const stones: List<Puzzle> = [
     clue: "Nine of these trees dropped their nuts into the well of wisdom.",
     answers: ["HAZEL"],
     fragments: [
-      "saw <.o hill", "saw o.<< dale", "dale ///. saw", "worn .< saw", "hill /.o.> worn",
+      "saw <.o hill", "saw o.<< dale", "dale ///. saw", "worn .< saw", "hill /.o.>. worn",
       "saw ooo dale",
     ].map(parse_fragment),
     advice: "One fragment is a stray, and its breaks fit all too well.",
@@ -105,8 +107,8 @@ pub const stones: List<Puzzle> = [
     clue: "Fionn burned his thumb on this fish, and knew everything.",
     answers: ["SALMON"],
     fragments: [
-      "fangs /.< wave", "wave <.oo horns", "wave >>> worn", "wave <.o.< fangs", "wave .// horns",
-      "fangs <<< worn", "horns .oo.>> wave",
+      "fangs /.< wave", "wave <.oo horns", "wave >>>. worn", "wave <.o.< fangs", "wave .// horns",
+      "fangs <<<. worn", "horns .oo.>> wave",
     ].map(parse_fragment),
     advice: "Two fragments are strays. Try working out the strokes of the word first.",
     afterword: "In Irish, a salmon is bradán. This one had eaten the nuts from the well.",
@@ -116,8 +118,8 @@ pub const stones: List<Puzzle> = [
     clue: "What a stone is, when it's raised to keep a name from being forgotten.",
     answers: ["MEMORIAL"],
     fragments: [
-      "hill ooo saw", "dale ./.oo saw", "saw o.o saw", "worn <<. saw", "hill oo.// saw",
-      "saw oo./ worn", "dale o./// saw",
+      "hill ooo saw", "dale ./.oo saw", "saw o.o saw", "worn .<<. saw", "hill oo.// saw",
+      "saw oo./. worn", "dale o./// saw",
     ].map(parse_fragment),
     advice: "There are eight letters and seven fragments. Every one of them belongs.",
     afterword: "Some four hundred real ogham stones survive, and most of them record a person's name.",
