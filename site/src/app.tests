@@ -132,3 +132,23 @@ test "a fragment's picture and its description change sides when it's turned" {
   turned_cuts = tab.bounding_box(css(".stone .cuts"))
   expect turned_cuts.x + turned_cuts.width < middle + 5.0
 }
+
+test "the chart draws each letter's strokes on the proper side, and lights those on the stone" {
+  tab = open_tab("/")
+  families = [
+    ("b l f s n", "0", "40"), ("h d t c q", "-40", "0"), ("m g ng z r", "-36", "36"),
+    ("a o u e i", "-8", "8"),
+  ]
+  for (names, left, right) in families {
+    for at, name in names.words().list() {
+      entry = "[data-letter={name}]"
+      expect tab.texts(css("{entry} b")) == [name.upper_ascii()]
+      expect tab.count(css("{entry} .cut")) == at + 1
+      expect tab.count(css("{entry} .cut[x1='{left}'][x2='{right}']")) == at + 1
+    }
+  }
+
+  expect tab.count(css(".lit")) == 0
+  raise(tab, [-2, 1])
+  expect tab.texts(css(".lit b")) == ["C", "U"]
+}

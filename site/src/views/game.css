@@ -15,6 +15,7 @@ main {
 
 .hillside { grid-area: hillside }
 .desk { grid-area: desk }
+.chart { grid-area: chart; margin-bottom: 20px }
 .clue { grid-area: clue; margin-top: 8px }
 
 .riddle { margin: 6px 0; font: italic 1.4rem / 1.25 var(--font-heading) }

@@ -2,6 +2,7 @@
 import ../drawing/landscape { Landscape }
 import ../play { play }
 import ../rules/puzzle { Puzzle }
+import ./chart { Chart }
 import ./field { Field }
 import ./reading { Reading }
 
@@ -22,5 +23,6 @@ pub view Game(puzzle: Puzzle) {
     </section>
     <div class="hillside"><Field game={@game}/></div>
     <div class="desk panel"><Reading game={@game} puzzle={puzzle}/></div>
+    <section class="chart panel"><Chart groups={@game.groups}/></section>
   </main>
 }

@@ -1,0 +1,23 @@
+h2 { margin-bottom: 6px }
+
+.family { display: grid; grid-template-columns: 16px repeat(5, 1fr); align-items: center; gap: 3px; margin-top: 3px }
+.family-name { color: var(--mist); font-size: 0.72rem; line-height: 1; writing-mode: vertical-rl; rotate: 180deg }
+
+.entry {
+  --cut: var(--chalk);
+  display: flex;
+  align-items: center;
+  gap: 2px;
+  padding: 5px 0 5px 4px;
+  border-radius: 7px;
+  background: #ffffff0b;
+  color: var(--cut);
+  transition: background 0.3s;
+}
+
+.lit { --cut: var(--gold); background: #f3cd7a26 }
+.entry :global(.cut) { transition: none }
+
+svg { flex: none; width: 33px; overflow: visible }
+.stem { stroke: var(--mist); stroke-opacity: 0.6; stroke-width: 2.5 }
+b { flex: 1; font: 600 1.05rem var(--font-heading); text-align: center }
