@@ -1,13 +1,35 @@
+import site
 import widgets/tooltips
 import ./drawing/stone { StonePaints }
-import ./rules/practice
+import ./journey
+import ./rules/practice { stones }
 import ./views/game { Game }
+import ./views/picker { Picker }
+
+const config = site.Config { base: "./" }
 
 view Page() {
   <div class="page dark">
-    <header><h1>"The Broken Ogham Stone"</h1></header>
-    <Game puzzle={practice.stones[0]}/>
+    <header>
+      <h1>"The Broken Ogham Stone"</h1>
+      <Picker current={journey.number}/>
+    </header>
+    <PracticeStone key={journey.number} number={journey.number}/>
     <StonePaints/>
     <tooltips.Tooltips/>
   </div>
+}
+
+view PracticeStone(number: Int) {
+  live puzzle = stones[number - 1]
+  live unfound = @puzzle.answers.size - journey.progress.count_found(@puzzle)
+
+  <Game puzzle={@puzzle} on.restore={journey.record(value)}>
+    if journey.progress.next_broken(stones, number) is some(next) {
+      <a class="button primary" href="?stone={next}">"Next stone"</a>
+    } else {
+      <span>"All {stones.size} stones are standing."</span>
+    }
+    if @unfound > 0 { <span>"It has another answer, too."</span> }
+  </Game>
 }

@@ -2,13 +2,14 @@
 import extra/sortable
 import ./rules/board { Board, Piece, Place, fragments_of }
 import ./rules/puzzle { Puzzle }
-import ./rules/stack { Verdict, groups_of, judge }
+import ./rules/stack { Verdict, groups_of, judge, reading_of }
 
 // The two lists that pieces move between, from left to right as the arrow keys expect.
 pub const tray_list = 0
 pub const stack_list = 1
 
-pub helper play(puzzle: Puzzle) {
+// `on.restore` is sent the word whenever a move leaves a stack that's accepted.
+pub helper play(puzzle: Puzzle, on.restore: Text) {
   pub var board = Board(puzzle.fragments)
 
   // The piece that has just been turned, which is drawn spinning into place.
@@ -35,6 +36,7 @@ pub helper play(puzzle: Puzzle) {
   fn move(number: Int, to: Place) {
     @spinning = none
     @board.move(number, to)
+    report()
   }
 
   pub fn put_on_top(number: Int) { move(number, :in_stack(@board.stack.size)) }
@@ -44,6 +46,12 @@ pub helper play(puzzle: Puzzle) {
   pub fn turn(number: Int) {
     @board.turn(number)
     @spinning = number
+    report()
+  }
+
+  fn report() {
+    stack = fragments_of(@board.stack)
+    if judge(stack, puzzle.answers) == :accepted { on.restore(reading_of(stack)) }
   }
 }
 

@@ -21,3 +21,5 @@ main {
 .riddle { margin: 6px 0; font: italic 1.4rem / 1.25 var(--font-heading) }
 .riddle small { color: var(--gold); font: 0.8rem var(--font-sans); white-space: nowrap }
 .advice { margin: 0; color: var(--mist) }
+
+.onward { display: flex; flex-wrap: wrap; align-items: center; gap: 6px 12px; margin-top: 10px }

@@ -6,8 +6,9 @@ import ./chart { Chart }
 import ./field { Field }
 import ./reading { Reading }
 
-pub view Game(puzzle: Puzzle) {
-  live game = play(puzzle)
+// `children` say where to go next, and are shown once the stone is restored.
+pub view Game(puzzle: Puzzle, children: view(), on.restore: Text) {
+  live game = play(puzzle, on.restore: on.restore(value))
 
   <main>
     <Landscape is_sun_up={@game.is_restored}/>
@@ -22,7 +23,10 @@ pub view Game(puzzle: Puzzle) {
       </p>
     </section>
     <div class="hillside"><Field game={@game}/></div>
-    <div class="desk panel"><Reading game={@game} puzzle={puzzle}/></div>
+    <div class="desk panel">
+      <Reading game={@game} puzzle={puzzle}/>
+      if @game.is_restored { <div class="onward">children()</div> }
+    </div>
     <section class="chart panel"><Chart groups={@game.groups}/></section>
   </main>
 }
