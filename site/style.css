@@ -15,7 +15,7 @@
   --panel-edge: #ffffff1c;
 
   /* How far the foot of the stone is above the bottom of the landscape. */
-  --ground: 64px;
+  --ground: 72px;
 }
 
 body { margin: 0; background: #0d1526; color: var(--chalk) }

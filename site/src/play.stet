@@ -1,5 +1,6 @@
 // The state of one attempt at one stone.
 import extra/sortable
+import extra/undo
 import ./rules/board { Board, Piece, Place, fragments_of }
 import ./rules/puzzle { Puzzle }
 import ./rules/stack { Verdict, groups_of, judge, reading_of }
@@ -8,12 +9,14 @@ import ./rules/stack { Verdict, groups_of, judge, reading_of }
 pub const tray_list = 0
 pub const stack_list = 1
 
+// What the last move turned over, which is drawn spinning into place.
+pub type Turned = nothing | piece(Int) | stack
+
 // `on.restore` is sent the word whenever a move leaves a stack that's accepted.
 pub helper play(puzzle: Puzzle, on.restore: Text) {
   pub var board = Board(puzzle.fragments)
-
-  // The piece that has just been turned, which is drawn spinning into place.
-  pub var spinning: Int? = none
+  var history = undo.History<Board>.new()
+  pub var just_turned = Turned.nothing
 
   // The page lists the stack from the top down.
   live lists = [@board.tray, @board.stack.reversed()]
@@ -33,23 +36,47 @@ pub helper play(puzzle: Puzzle, on.restore: Text) {
   // A stone isn't restored until its last piece has been let go of.
   pub live is_restored = @verdict == :accepted and @shown == @board.stack
 
-  fn move(number: Int, to: Place) {
-    @spinning = none
-    @board.move(number, to)
-    report()
-  }
+  pub live can_undo = @history.can_undo()
+  pub live can_redo = @history.can_redo()
+  pub live is_untouched = @board == Board(puzzle.fragments)
 
   pub fn put_on_top(number: Int) { move(number, :in_stack(@board.stack.size)) }
 
   pub fn take_off(number: Int) { move(number, :in_tray(@board.tray.size)) }
 
-  pub fn turn(number: Int) {
-    @board.turn(number)
-    @spinning = number
-    report()
+  fn move(number: Int, to: Place) {
+    @history.change(edit @board, it => it.move(number, to))
+    settle(:nothing)
   }
 
-  fn report() {
+  pub fn turn(number: Int) {
+    @history.change(edit @board, it => it.turn(number))
+    settle(:piece(number))
+  }
+
+  pub fn turn_stone() {
+    @history.change(edit @board, it => it.turn_stack())
+    settle(:stack)
+  }
+
+  pub fn start_over() {
+    @history.change(edit @board, it => it = Board(puzzle.fragments))
+    settle(:nothing)
+  }
+
+  pub fn undo_move() {
+    @history.undo(edit @board)
+    settle(:nothing)
+  }
+
+  pub fn redo_move() {
+    @history.redo(edit @board)
+    settle(:nothing)
+  }
+
+  // Every change to the board ends here.
+  fn settle(turned: Turned) {
+    @just_turned = turned
     stack = fragments_of(@board.stack)
     if judge(stack, puzzle.answers) == :accepted { on.restore(reading_of(stack)) }
   }

@@ -11,7 +11,7 @@ pub fn fragments_of(pieces: [Piece]) -> List<Fragment> { pieces.map(piece => pie
 // A position counts the other pieces that come first, which in the stack are those below.
 pub type Place = in_stack(Size) | in_tray(Size)
 
-// Other files can't write these lists, so a board changes only by `move` and `turn`.
+// Other files can't write these lists, so a board changes only by the moves below.
 pub type Board { pub readonly stack: List<Piece>, pub readonly tray: List<Piece> }
 
 // Lays the fragments out in the tray, numbered from 1.
@@ -49,4 +49,12 @@ pub fn Board.turn(edit self, number: Int) {
   for edit piece in @tray {
     if piece.number == number { piece = piece.turned() }
   }
+}
+
+// Stands the whole stack on its head.
+pub fn Board.turn_stack(edit self) {
+  claim @stack.size == (old @stack).size and @tray == old @tray
+  claim every at in 0..@stack.size { @stack[at] == (old @stack)[@stack.size - 1 - at].turned() }
+
+  @stack = @stack.reversed().map(piece => piece.turned())
 }

@@ -19,6 +19,7 @@
 .stone {
   --unit: min(var(--largest-unit), (var(--field-height) - var(--ground) - 50px) / var(--full-height));
   display: flex;
+  grid-area: 1 / 2;
   padding-bottom: var(--ground);
 }
 
@@ -130,3 +131,5 @@ section :global(.lifted) :is(.buttons, .annotations) { display: none }
 
 .restored .stone { --cut: #ffe29a; --cut-light: drop-shadow(0 0 1px #3a2300) drop-shadow(0 0 5px #e88f10) }
 .restored .stone .buttons:not(:hover, :focus-within) { opacity: 0.35 }
+
+.grass { grid-area: 1 / 2; align-self: end; position: relative; padding-bottom: 10px }

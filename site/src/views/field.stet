@@ -9,7 +9,8 @@ import ../rules/board { Piece, fragments_of }
 import ../wording { describe_fragment }
 import ./annotations { Annotations }
 
-pub view Field(game: play) {
+// `children` go on the grass, under the stone.
+pub view Field(game: play, children: view()) {
   // The styles scale the stone by these, so that it fits the window with every piece on it.
   live pieces = game.board.stack + game.board.tray
   live full_height = @pieces.sum(piece => shapes.height(piece.fragment))
@@ -40,16 +41,19 @@ pub view Field(game: play) {
         <p class="note">"Drag a fragment here to start the stone."</p>
       }
     </section>
+    <div class="grass">children()</div>
   </div>
 }
 
 view PieceRow(game: play, piece: Piece, is_stacked: Bool) {
   live number = piece.number
+  live is_spinning =
+    game.just_turned == :piece(@number) or (is_stacked and game.just_turned == :stack)
   live position = game.shown.find_where(other => other.number == @number)
 
   <div class="piece" style.--lift={lift_under(game.board.stack, @number)}>
     // A new key starts the animation again at each turn.
-    <div class="body" class.spinning={game.spinning == @number} key={piece.fragment}>
+    <div class="body" class.spinning={@is_spinning} key={piece.fragment}>
       <FragmentPicture fragment={piece.fragment} grain={@number}/>
       <span class="number" aria-hidden="true">{@number}</span>
     </div>

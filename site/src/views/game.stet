@@ -1,16 +1,28 @@
 // One stone, with everything that's needed to restore it.
+import widgets/shortcuts
 import ../drawing/landscape { Landscape }
 import ../play { play }
 import ../rules/puzzle { Puzzle }
 import ./chart { Chart }
 import ./field { Field }
 import ./reading { Reading }
+import ./toolbar { Command, Toolbar, keyed_commands }
 
 // `children` say where to go next, and are shown once the stone is restored.
 pub view Game(puzzle: Puzzle, children: view(), on.restore: Text) {
   live game = play(puzzle, on.restore: on.restore(value))
+  var listener = shortcuts.Listener()
 
-  <main>
+  fn run(command: Command) {
+    match command {
+      :undo => @game.undo_move()
+      :redo => @game.redo_move()
+      :turn_stone => @game.turn_stone()
+      :start_over => @game.start_over()
+    }
+  }
+
+  <main on.keydown={if @listener.press(event, keyed_commands) is some(command) { run(command) }}>
     <Landscape is_sun_up={@game.is_restored}/>
     <section class="clue panel">
       <h2>{puzzle.title}</h2>
@@ -22,7 +34,9 @@ pub view Game(puzzle: Puzzle, children: view(), on.restore: Text) {
         {if @game.is_restored { puzzle.afterword } else { puzzle.advice }}
       </p>
     </section>
-    <div class="hillside"><Field game={@game}/></div>
+    <div class="hillside">
+      <Field game={@game}><Toolbar game={@game} on.run={run(value)}/></Field>
+    </div>
     <div class="desk panel">
       <Reading game={@game} puzzle={puzzle}/>
       if @game.is_restored { <div class="onward">children()</div> }
