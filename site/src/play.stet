@@ -2,6 +2,7 @@
 import extra/sortable
 import extra/undo
 import ./rules/board { Board, Piece, Place, fragments_of }
+import ./rules/hints { Hint, next_hint }
 import ./rules/puzzle { Puzzle }
 import ./rules/stack { Verdict, groups_of, judge, reading_of }
 
@@ -17,6 +18,7 @@ pub helper play(puzzle: Puzzle, on.restore: Text) {
   pub var board = Board(puzzle.fragments)
   var history = undo.History<Board>.new()
   pub var just_turned = Turned.nothing
+  pub var hint: Hint? = none
 
   // The page lists the stack from the top down.
   live lists = [@board.tray, @board.stack.reversed()]
@@ -74,11 +76,21 @@ pub helper play(puzzle: Puzzle, on.restore: Text) {
     settle(:nothing)
   }
 
+  pub fn ask_for_hint() { @hint = next_hint(@board, puzzle.answers) }
+
   // Every change to the board ends here.
   fn settle(turned: Turned) {
     @just_turned = turned
+    update_hint()
     stack = fragments_of(@board.stack)
     if judge(stack, puzzle.answers) == :accepted { on.restore(reading_of(stack)) }
+  }
+
+  // A hint may take two moves to follow, so it stays until its piece has been dealt with.
+  fn update_hint() {
+    given = @hint else return
+    next = next_hint(@board, puzzle.answers)
+    @hint = if next is some(hint) and hint.subject() == given.subject() { hint } else { none }
   }
 }
 

@@ -1,4 +1,4 @@
-import test_tabs { css, open_tab }
+import test_tabs { BrowserTab, css, open_tab }
 import ./player { is_restored, loose, raise, reading, stacked }
 
 with test_tabs
@@ -68,4 +68,37 @@ test "one stone's moves can't be undone on the next" {
   raise(tab, [2])
   tab.click("Stone 2")
   expect tab.is_disabled("Undo")
+}
+
+fn hint(tab: BrowserTab) -> Text { tab.texts(css(".hint p")).join("") }
+
+test "a hint lights its fragment, and stays until it has been followed" {
+  tab = open_tab("/?stone=2")
+  tab.click("Hint")
+  expect hint(tab) == "Fragment 3 goes at the bottom, the other way up."
+  expect tab.texts(css(".hinted .number")) == ["3"]
+  tab.click("Turn fragment 3 over")
+  expect hint(tab) == "Fragment 3 goes at the bottom."
+  raise(tab, [3])
+  expect hint(tab) == "" and tab.count(css(".hinted")) == 0
+
+  tab.press("h")
+  expect hint(tab) == "Fragment 2 goes on fragment 3."
+  raise(tab, [2, 1])
+  tab.click("Hint")
+  expect hint(tab) == "Fragment 1 is in the right place, but upside down."
+  tab.click("Turn fragment 1 over")
+  expect is_restored(tab) and hint(tab) == "" and tab.is_disabled("Hint")
+}
+
+test "a hint notices a stone that's upside down, and a stray on top of an answer" {
+  tab = open_tab("/?stone=9")
+  raise(tab, [-4, -1, 5, 3])
+  tab.click("Hint")
+  expect hint(tab) == "The whole stone is upside down."
+  tab.click("Turn the stone")
+  raise(tab, [2])
+  expect not is_restored(tab)
+  tab.click("Hint")
+  expect hint(tab) == "Take fragment 2 off."
 }

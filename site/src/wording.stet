@@ -1,5 +1,6 @@
 // The sentences that the page builds from the state of a stone.
 import ./rules/fragment { End, Fragment }
+import ./rules/hints { Hint }
 import ./rules/ogham { Mark, find_groups }
 import ./rules/stack { count_misfits, groups_of, judge, reading_of }
 
@@ -65,4 +66,17 @@ pub table describe_mark(mark: Mark) -> Str {
   :across => "slanting across"
   :notch  => "notched on the edge"
   :blank  => "blank"
+}
+
+pub fn describe_hint(hint: Hint) -> Text {
+  match hint {
+    :turn(number) => "Fragment {number} is in the right place, but upside down."
+    :take_off(number) => "Take fragment {number} off."
+    :turn_stone => "The whole stone is upside down."
+    :place(placing) => {
+      place = if placing.on is some(below) { "on fragment {below}" } else { "at the bottom" }
+      way_up = if placing.needs_turning { ", the other way up" } else { "" }
+      "Fragment {placing.number} goes {place}{way_up}."
+    }
+  }
 }

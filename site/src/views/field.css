@@ -133,3 +133,8 @@ section :global(.lifted) :is(.buttons, .annotations) { display: none }
 .restored .stone .buttons:not(:hover, :focus-within) { opacity: 0.35 }
 
 .grass { grid-area: 1 / 2; align-self: end; position: relative; padding-bottom: 10px }
+
+.hint { grid-area: 1 / 2; place-self: start center; position: relative; z-index: 2; pointer-events: none }
+.hint p { margin: 8px 8px 0; padding: 6px 14px; border-radius: 16px; background: var(--gold); color: #1b2228; font-weight: 600 }
+.hinted :global(.rim) { stroke: var(--gold); stroke-width: 4 }
+.hinted { filter: drop-shadow(0 0 8px #f3cd7aaa) }

@@ -6,7 +6,7 @@ import ../drawing/shapes
 import ../drawing/stone { FragmentPicture }
 import ../play { play, stack_list, tray_list }
 import ../rules/board { Piece, fragments_of }
-import ../wording { describe_fragment }
+import ../wording { describe_fragment, describe_hint }
 import ./annotations { Annotations }
 
 // `children` go on the grass, under the stone.
@@ -42,6 +42,9 @@ pub view Field(game: play, children: view()) {
       }
     </section>
     <div class="grass">children()</div>
+    <div class="hint" role="status">
+      if game.hint is some(hint) { <p>{describe_hint(hint)}</p> }
+    </div>
   </div>
 }
 
@@ -51,7 +54,11 @@ view PieceRow(game: play, piece: Piece, is_stacked: Bool) {
     game.just_turned == :piece(@number) or (is_stacked and game.just_turned == :stack)
   live position = game.shown.find_where(other => other.number == @number)
 
-  <div class="piece" style.--lift={lift_under(game.board.stack, @number)}>
+  <div
+    class="piece"
+    class.hinted={game.hint?.subject() == @number}
+    style.--lift={lift_under(game.board.stack, @number)}
+  >
     // A new key starts the animation again at each turn.
     <div class="body" class.spinning={@is_spinning} key={piece.fragment}>
       <FragmentPicture fragment={piece.fragment} grain={@number}/>

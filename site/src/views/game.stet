@@ -19,6 +19,7 @@ pub view Game(puzzle: Puzzle, children: view(), on.restore: Text) {
       :redo => @game.redo_move()
       :turn_stone => @game.turn_stone()
       :start_over => @game.start_over()
+      :hint => @game.ask_for_hint()
     }
   }
 

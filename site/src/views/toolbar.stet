@@ -8,6 +8,7 @@ pub table Command | label: Str       | keys: shortcuts.Keys {
   redo            | "Redo"           | "mod+shift+z"
   turn_stone      | "Turn the stone" | "t"
   start_over      | "Start over"     | ""
+  hint            | "Hint"           | "h"
 }
 
 pub const keyed_commands: List<shortcuts.Command<Command>> = Command.all.map(
@@ -20,6 +21,7 @@ fn icon_of(command: Command) -> icons.Drawing {
     :redo => icons.redo_2
     :turn_stone => icons.refresh_cw
     :start_over => icons.eraser
+    :hint => icons.lightbulb
   }
 }
 
@@ -30,6 +32,7 @@ pub view Toolbar(game: play, on.run: Command) {
       :redo => game.can_redo
       :turn_stone => not game.board.stack.is_empty()
       :start_over => not game.is_untouched
+      :hint => not game.is_restored
     }
   }
 
