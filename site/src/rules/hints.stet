@@ -18,9 +18,11 @@ pub fn Hint.subject(self) -> Int? {
 
 // Returns none if the stone is already restored, or can't be.
 pub fn next_hint(board: Board, answers: [Text]) -> Hint? {
+  if is_upside_down(board, answers) { return :turn_stone }
+
+  pieces = board.stack + board.tray
   for kept in reverse 0..=board.stack.size {
-    if kept == 0 and is_upside_down(board, answers) { return :turn_stone }
-    loose = board.stack[kept..] + board.tray
+    loose = pieces[kept..]
     solution = finish(board.stack[..kept], loose, answers) else continue
 
     // If what's kept is an answer by itself, all that's wrong is whatever stands on it.
@@ -34,6 +36,7 @@ pub fn next_hint(board: Board, answers: [Text]) -> Hint? {
 }
 
 fn is_upside_down(take board: Board, answers: [Text]) -> Bool {
+  if board.stack.size < 2 or finish(board.stack, board.tray, answers) is not none { return false }
   board.turn_stack()
-  board.stack.size > 1 and finish(board.stack, board.tray, answers) is not none
+  finish(board.stack, board.tray, answers) is not none
 }
