@@ -1,28 +1,46 @@
+import icons { Icon }
+import router
 import site
+import widgets/toasts
 import widgets/tooltips
 import ./drawing/stone { StonePaints }
 import ./journey
+import ./rules/gift
 import ./rules/practice { stones }
 import ./views/game { Game }
 import ./views/picker { Picker }
+import ./views/workshop { Workshop }
 
 const config = site.Config { base: "./" }
+
+var is_carving = false
+
+live gift_code = router.query("gift")
 
 view Layout(children: view()) {
   <div class="page dark">
     <header>
       <h1>"The Broken Ogham Stone"</h1>
-      <Picker current={journey.number}/>
+      <Picker current={if @gift_code is none { journey.number } else { none }}/>
+      <div class="actions">
+        <button on.click={@is_carving = true}><Icon name={icons.hammer}/>"Carve your own"</button>
+      </div>
     </header>
     children()
+    if @is_carving { <Workshop on.close={@is_carving = false}/> }
     <StonePaints/>
+    <toasts.ToastList/>
     <tooltips.Tooltips/>
   </div>
 }
 
 // The query alone says which stone is open, so every path has this one screen.
 view Home() at else in Layout {
-  <PracticeStone key={journey.number} number={journey.number}/>
+  if @gift_code is some(code) {
+    <GiftStone key={code} code={code}/>
+  } else {
+    <PracticeStone key={journey.number} number={journey.number}/>
+  }
 }
 
 view PracticeStone(number: Int) {
@@ -38,4 +56,20 @@ view PracticeStone(number: Int) {
     }
     if @unfound > 0 { <span>"It has another answer, too."</span> }
   </Game>
+}
+
+view GiftStone(code: Text) {
+  live puzzle = gift.from_code(code)?.puzzle()
+
+  <title>"A stone for you · The Broken Ogham Stone"</title>
+  if @puzzle is some(puzzle) {
+    <Game puzzle={puzzle} on.restore={}>
+      <button class="primary" on.click={@is_carving = true}>"Carve one back"</button>
+    </Game>
+  } else {
+    <main class="lost panel">
+      <p>"This link is broken past mending. Part of it may have been lost when it was copied."</p>
+      <a class="button primary" href="?stone=1">"Try a practice stone"</a>
+    </main>
+  }
 }

@@ -1,5 +1,6 @@
 // The sentences that the page builds from the state of a stone.
 import ./rules/fragment { End, Fragment }
+import ./rules/gift { Flaw, longest_clue, longest_word }
 import ./rules/hints { Hint }
 import ./rules/ogham { Mark, find_groups }
 import ./rules/stack { count_misfits, groups_of, judge, reading_of }
@@ -79,4 +80,27 @@ pub fn describe_hint(hint: Hint) -> Text {
       "Fragment {placing.number} goes {place}{way_up}."
     }
   }
+}
+
+pub fn describe_flaw(flaw: Flaw) -> Text {
+  match flaw {
+    :no_such_letter(character) => describe_missing(character)
+    :too_short => "Type a word of 2 to {longest_word} letters."
+    :too_long => "A stone has room for only {longest_word} letters."
+    :no_clue => "Now write a clue to it."
+    :clue_too_long => "A clue can have at most {longest_clue} characters."
+  }
+}
+
+fn describe_missing(character: Char) -> Text {
+  stand_in = match character {
+    'j' | 'y' => "I"
+    'k' => "C"
+    'p' => "B"
+    'v' | 'w' => "F"
+    'x' => "CS"
+    else => return "Use a single word, with only the letters on the chart."
+  }
+
+  "These twenty letters have no {"{character}".upper_ascii()}. Try {stand_in} in its place."
 }

@@ -1,0 +1,80 @@
+// The dialog in which a player carves a stone of their own.
+import browser
+import icons { Icon }
+import widgets/dialog
+import widgets/toasts
+import ../drawing/shapes
+import ../drawing/stone { FragmentPicture }
+import ../rules/carving { carve, letters_of }
+import ../rules/gift { Flaw, Gift, longest_clue, longest_word }
+import ../rules/ogham { Letter }
+import ../wording { describe_flaw }
+import ./annotations { Annotations }
+
+// These outlast the dialog, so that closing it by mistake loses nothing.
+var word = ""
+var clue = ""
+
+type Draft = ready(code: Text) | flawed(Flaw)
+
+live draft = check_draft(@word, @clue)
+live letters: List<Letter> = letters_of(@word) catch _ { [] }
+
+fn check_draft(typed_word: Str, typed_clue: Str) -> Draft {
+  Draft.ready(Gift(typed_word, typed_clue).code()) catch flaw { Draft.flawed(flaw) }
+}
+
+pub view Workshop(on.close) {
+  <dialog.Dialog class="workshop" aria-label="Carve your own" on.close={on.close()}>
+    <div class="bench">
+      <Preview letters={@letters[..min(@letters.size, longest_word)]}/>
+      <div class="stack">
+        <h2>"Carve your own"</h2>
+        <p>"Carve a word or a name. We'll break the stone, and give you a link to send."</p>
+        <label>
+          "Word"
+          <input autofocus autocomplete="off" spellcheck="false" value={edit @word}/>
+        </label>
+        <label>
+          "Clue" <input autocomplete="off" maxlength={longest_clue} value={edit @clue}/>
+        </label>
+        match @draft {
+          :flawed(flaw) => <p class="flaw" role="status">{describe_flaw(flaw)}</p>
+          :ready(code) => <Sharing code={code} on.play={on.close()}/>
+        }
+        <button class="ghost close" aria-label="Close" on.click={on.close()}>
+          <Icon name={icons.x}/>
+        </button>
+      </div>
+    </div>
+  </dialog.Dialog>
+}
+
+view Preview(letters: List<Letter>) {
+  live stone = carve(letters)
+
+  <div class="preview" style.--height={shapes.height(@stone)}>
+    <div><FragmentPicture fragment={@stone}/><Annotations stack={[@stone]} position={0}/></div>
+  </div>
+}
+
+view Sharing(code: Text, on.play) {
+  var page = "{window.origin}{window.location.pathname}"
+  live link = "{@page}?gift={code}"
+
+  action copy_link() {
+    skip if running
+
+    if await Clipboard.write(@link) {
+      toasts.show("The link is copied.", kind: :success)
+    } else {
+      toasts.show("This browser wouldn't copy the link, so copy it from the field.", kind: :error)
+    }
+  }
+
+  <label>"Link" <input readonly value={@link}/></label>
+  <div class="row">
+    <button class="primary" on.click={copy_link()}><Icon name={icons.link}/>"Copy link"</button>
+    <a class="button" href="?gift={code}" on.click={on.play()}>"Try it yourself"</a>
+  </div>
+}

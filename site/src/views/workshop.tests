@@ -1,0 +1,81 @@
+import test_tabs { BrowserTab, css, open_tab }
+import ../player { is_restored, reading, stacked }
+
+with test_tabs
+
+fn carve_word(typed_word: Str, typed_clue: Str) -> BrowserTab {
+  tab = open_tab("/")
+  tab.click("Carve your own")
+  tab.type("Word", typed_word)
+  tab.type("Clue", typed_clue)
+  tab
+}
+
+// Does as each hint says, going by its words alone.
+fn follow_hints(tab: BrowserTab) {
+  for _ in 0..7 {
+    if is_restored(tab) { return }
+    tab.click("Hint")
+    hint = tab.texts(css(".hint p"))[0]
+    number = hint.words().list()[1]
+    if hint.contains("the other way up") { tab.click("Turn fragment {number} over") }
+    tab.click("Put fragment {number} on top")
+  }
+}
+
+test "a friend can open the copied link, and restore the stone" {
+  tab = carve_word("Gráinne", "The pirate queen & <friend>")
+  expect tab.texts(css(".preview text")) == ["G", "R", "A", "I", "N", "N", "E"]
+  expect tab.count(css(".preview .cut")) == 27
+  tab.click("Copy link")
+  expect tab.is_visible("The link is copied.")
+  link = tab.copied() else panic("nothing was copied")
+  expect link == tab.value("Link") and link.starts_with("http") and not link.contains("GRAINNE")
+
+  friend = open_tab("/?{link.cut('?').1 else ""}", browser: "friend")
+  expect friend.texts(css(".riddle")) == ["The pirate queen & <friend> 7 letters"]
+  follow_hints(friend)
+  expect reading(friend) == "G R A I N N E" and is_restored(friend)
+  expect friend.count(css("nav [aria-current]")) == 0
+  friend.click("Carve one back")
+  expect friend.value("Word") == ""
+}
+
+test "trying a gift closes the dialog, and doesn't count as a practice stone" {
+  tab = carve_word("sun", "It's bright")
+  tab.click("Try it yourself")
+  expect tab.count(css("dialog")) == 0 and tab.is_visible("Carved for You")
+  follow_hints(tab)
+  expect is_restored(tab) and tab.count(css("nav .restored")) == 0
+}
+
+test "each mistake is explained, and there's no link until it's mended" {
+  (typed_word, typed_clue, message) = each(
+    ("", "", "Type a word of 2 to 8 letters."),
+    ("Kate", "Her", "These twenty letters have no K. Try C in its place."),
+    ("my cat", "It", "These twenty letters have no Y. Try I in its place."),
+    ("a cat", "It", "Use a single word, with only the letters on the chart."),
+    ("abcdefghi", "Nine", "A stone has room for only 8 letters."),
+    ("cat", " ", "Now write a clue to it."),
+  )
+
+  tab = carve_word(typed_word, typed_clue)
+  expect tab.texts(css(".flaw")) == [message] and not tab.is_visible("Copy link")
+}
+
+test "closing the dialog keeps both the draft and the stone, and typing runs no shortcut" {
+  tab = open_tab("/")
+  tab.click("Put fragment 2 on top")
+  tab.click("Carve your own")
+  tab.type("Word", "that")
+  tab.press("escape")
+  expect stacked(tab) == "2" and reading(tab) == "S" and tab.count(css(".hint p")) == 0
+  tab.click("Carve your own")
+  expect tab.value("Word") == "that"
+}
+
+test "a damaged link says so, and offers a way on" {
+  tab = open_tab("/?gift=Q0FUOkl0")
+  tab.click("Try a practice stone")
+  expect tab.is_visible("Three Pieces")
+}
