@@ -8,12 +8,14 @@ import ./journey
 import ./rules/gift
 import ./rules/practice { stones }
 import ./views/game { Game }
+import ./views/help { Help }
 import ./views/picker { Picker }
 import ./views/workshop { Workshop }
 
 const config = site.Config { base: "./" }
 
 var is_carving = false
+var is_reading_help = false
 
 live gift_code = router.query("gift")
 
@@ -23,11 +25,17 @@ view Layout(children: view()) {
       <h1>"The Broken Ogham Stone"</h1>
       <Picker current={if @gift_code is none { journey.number } else { none }}/>
       <div class="actions">
-        <button on.click={@is_carving = true}><Icon name={icons.hammer}/>"Carve your own"</button>
+        <button class="ghost" on.click={@is_reading_help = true}>
+          <Icon name={icons.book_open}/><span>"How to play"</span>
+        </button>
+        <button on.click={@is_carving = true}>
+          <Icon name={icons.hammer}/><span>"Carve your own"</span>
+        </button>
       </div>
     </header>
     children()
     if @is_carving { <Workshop on.close={@is_carving = false}/> }
+    if @is_reading_help { <Help on.close={@is_reading_help = false}/> }
     <StonePaints/>
     <toasts.ToastList/>
     <tooltips.Tooltips/>

@@ -152,3 +152,12 @@ test "the chart draws each letter's strokes on the proper side, and lights those
   raise(tab, [-2, 1])
   expect tab.texts(css(".lit b")) == ["C", "U"]
 }
+
+test "the help's pictures show what its captions say" {
+  tab = open_tab("/")
+  tab.click("How to play")
+  expect tab.texts(css("figure text")) == ["F", "T", "C", "?"]
+  expect tab.count(css("figure .misfit")) == 0
+  tab.click("Back to the stone")
+  expect tab.count(css("figure")) == 0
+}
