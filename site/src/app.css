@@ -1,8 +1,31 @@
 .page { position: relative; isolation: isolate; min-height: 100dvh; background: none }
 
-header { display: flex; align-items: center; justify-content: space-between; gap: 8px 20px; box-sizing: border-box; max-width: 1320px; min-height: 68px; margin-inline: auto; padding-inline: 20px }
-h1 { margin: 0; font-size: 1.55rem; font-weight: 500; letter-spacing: 0.01em }
+header {
+  display: flex;
+  align-items: center;
+  justify-content: space-between;
+  gap: 6px 20px;
+  box-sizing: border-box;
+  max-width: 1320px;
+  min-height: 68px;
+  margin-inline: auto;
+  padding-inline: 20px;
+}
 
+h1 { margin: 0; font-size: 1.55rem; font-weight: 500; letter-spacing: 0.01em }
 .actions { display: flex; gap: 6px }
+
 .lost { max-width: 26rem; margin: 15vh auto 0; padding: 24px; text-align: center }
 .lost p { margin: 0 0 16px }
+
+@media (width < 1100px) {
+  header { flex-wrap: wrap; column-gap: 6px; padding: 10px }
+  header :global(nav) { order: 1; justify-content: center; width: 100% }
+}
+
+@media (width < 700px) {
+  h1 { font-size: 1.25rem }
+
+  /* The buttons' words are kept for screen readers. */
+  .actions span { position: absolute; width: 1px; height: 1px; overflow: hidden; clip-path: inset(50%) }
+}

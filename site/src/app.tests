@@ -161,3 +161,27 @@ test "the help's pictures show what its captions say" {
   tab.click("Back to the stone")
   expect tab.count(css("figure")) == 0
 }
+
+test "the tallest stone stays on the page and clear of the loose fragments, at any size" {
+  (width, height) =
+    each((340, 640), (390, 800), (700, 1100), (1100, 680), (1100, 1200), (1920, 1080))
+  tab = open_tab("/?stone=12")
+  tab.resize(width, height)
+  raise(tab, [1, 2, 3, 4, 5, 6])
+  wait(1s)
+  expect not tab.overflows_horizontally(css("html"))
+
+  tray = tab.bounding_box(css(".tray"))
+  field = tab.bounding_box(css(".field"))
+  for box in tab.bounding_boxes(css(".stone :is(.fragment, .bracket, .buttons)")) {
+    expect not box.overlaps(tray) and box.y >= field.y
+  }
+}
+
+test "on a phone, the way on is in the window as soon as the stone is restored" {
+  tab = open_tab("/")
+  tab.resize(390, 700)
+  raise(tab, [2, 1, 3])
+  button = tab.bounding_box("Next stone")
+  expect button.y >= 0.0 and button.y + button.height <= 700.0
+}

@@ -2,9 +2,11 @@
    so they may be smaller than those on the stone. */
 .field {
   --button: 32px;
-  --largest-unit: 1.15px;
+  --button-gap: 6px;
+  --largest-unit: min(1.45px, (100cqw - 280px) / 370);
+  container-type: inline-size;
   display: grid;
-  grid-template-columns: auto 1fr;
+  grid-template-columns: auto minmax(0, 1fr);
   min-height: var(--field-height);
 }
 
@@ -17,7 +19,7 @@
 }
 
 .stone {
-  --unit: min(var(--largest-unit), (var(--field-height) - var(--ground) - 50px) / var(--full-height));
+  --unit: min(var(--largest-unit), (var(--field-height) - var(--ground) - 50px) / var(--tallest));
   display: flex;
   grid-area: 1 / 2;
   padding-bottom: var(--ground);
@@ -55,7 +57,7 @@ section :global(.sortable) { display: flex; flex: 1; flex-direction: column; mar
 
 .tray :global(.sortable) {
   gap: calc(42 * var(--unit));
-  width: calc(200 * var(--unit) + 2 * var(--button) + 12px);
+  width: calc(200 * var(--unit) + 2 * (var(--button) + var(--button-gap)));
   padding-block: calc(24 * var(--unit));
 }
 
@@ -109,9 +111,9 @@ section :global(.lifted) :is(.buttons, .annotations) { display: none }
 .buttons {
   position: absolute;
   top: 50%;
-  left: calc(100% + 6px);
+  left: calc(100% + var(--button-gap));
   display: flex;
-  gap: 6px;
+  gap: var(--button-gap);
   translate: 0 -50%;
   transition: opacity 0.6s;
 }
@@ -138,3 +140,13 @@ section :global(.lifted) :is(.buttons, .annotations) { display: none }
 .hint p { margin: 8px 8px 0; padding: 6px 14px; border-radius: 16px; background: var(--gold); color: #1b2228; font-weight: 600 }
 .hinted :global(.rim) { stroke: var(--gold); stroke-width: 4 }
 .hinted { filter: drop-shadow(0 0 8px #f3cd7aaa) }
+
+@media (width < 700px) {
+  .field { --button: 29px; --button-gap: 2px; --largest-unit: calc((100vw - 182px) / 360); --ground: 16px; grid-template-rows: 1fr auto }
+  .tray { margin-bottom: 0; padding-inline: 4px }
+  .tray h2 { text-align: center }
+  .stone { padding-right: 30px }
+  .stone .note { right: 30px; padding: 6px; font-size: 0.8rem }
+  .grass { grid-area: 2 / 1 / auto / span 2; padding-block: 4px }
+  .hint p { font-size: 0.8rem }
+}

@@ -14,11 +14,13 @@ pub view Field(game: play, children: view()) {
   // The styles scale the stone by these, so that it fits the window with every piece on it.
   live pieces = game.board.stack + game.board.tray
   live full_height = @pieces.sum(piece => shapes.height(piece.fragment))
+  live stack_height = game.board.stack.sum(piece => shapes.height(piece.fragment) + lift_under(game.board.stack, piece.number))
 
   <div
     class="field"
     class.restored={game.is_restored}
     style.--full-height={@full_height}
+    style.--tallest={max(@full_height, @stack_height)}
     style.--pieces={@pieces.size}
   >
     <section class="tray panel">

@@ -24,7 +24,6 @@ pub view Game(puzzle: Puzzle, children: view(), on.restore: Text) {
   }
 
   <main on.keydown={if @listener.press(event, keyed_commands) is some(command) { run(command) }}>
-    <Landscape is_sun_up={@game.is_restored}/>
     <section class="clue panel">
       <h2>{puzzle.title}</h2>
       <p class="riddle">
@@ -36,6 +35,7 @@ pub view Game(puzzle: Puzzle, children: view(), on.restore: Text) {
       </p>
     </section>
     <div class="hillside">
+      <Landscape is_sun_up={@game.is_restored}/>
       <Field game={@game}><Toolbar game={@game} on.run={run(value)}/></Field>
     </div>
     <div class="desk panel">

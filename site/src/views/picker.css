@@ -6,6 +6,7 @@ a {
   flex: 0 1 30px;
   place-items: center;
   width: 30px;
+  min-width: 0;
   height: 34px;
   border-radius: 13px 11px 3px 3px / 12px 14px 3px 3px;
   background: #ffffff1a;

@@ -15,3 +15,7 @@ p { margin: 0; color: var(--mist) }
 }
 
 .preview > div { position: relative; width: min(62%, 200 * 370px / var(--height)) }
+
+@media (width < 560px) {
+  .bench { grid-template-columns: 84px minmax(0, 1fr); gap: 12px }
+}
