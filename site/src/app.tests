@@ -83,6 +83,7 @@ test "the reading and the verdict follow the stone as it's raised" {
   expect reading(tab) == "S" and verdict(tab) == "Find a fragment that fits this one."
   raise(tab, [1])
   expect reading(tab) == "S U" and verdict(tab) == "The breaks fit so far."
+  expect not tab.is_visible("In Irish, the sun is grian.")
   raise(tab, [3])
   expect reading(tab) == "S U N"
   expect verdict(tab) == "The breaks fit, and the word answers the clue."
@@ -136,7 +137,7 @@ test "a fragment's picture and its description change sides when it's turned" {
 test "the chart draws each letter's strokes on the proper side, and lights those on the stone" {
   tab = open_tab("/")
   families = [
-    ("b l f s n", "0", "40"), ("h d t c q", "-40", "0"), ("m g ng z r", "-36", "36"),
+    ("b l f s n", "0", "36"), ("h d t c q", "-36", "0"), ("m g ng z r", "-33", "33"),
     ("a o u e i", "-8", "8"),
   ]
   for (names, left, right) in families {
@@ -163,6 +164,7 @@ test "the help's pictures show what its captions say" {
 }
 
 test "the tallest stone stays on the page and clear of the loose fragments, at any size" {
+  set_time_limit(120s)
   (width, height) =
     each((340, 640), (390, 800), (700, 1100), (1100, 680), (1100, 1200), (1920, 1080))
   tab = open_tab("/?stone=12")

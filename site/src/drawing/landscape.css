@@ -16,8 +16,8 @@
   transition: opacity 2s;
 }
 
-svg { position: absolute; inset: 0; width: 100%; height: 100%; max-width: none }
-.ground { top: auto; height: calc(var(--ground) + 34px) }
+.landscape svg { position: absolute; inset: 0; width: 100%; height: 100%; max-width: none }
+.landscape .ground { top: auto; height: calc(var(--ground) + 34px) }
 
 path, .stars, .sun { transition: fill 2s, opacity 2s, translate 2.5s ease-out }
 .stars { fill: #dfe8ff; opacity: 0.7 }
@@ -31,6 +31,9 @@ path, .stars, .sun { transition: fill 2s, opacity 2s, translate 2.5s ease-out }
 .sun-up .stars { opacity: 0 }
 .sun-up .sun { translate: 0 -150px }
 .sun-up .far { fill: #6a5f7d }
-.sun-up .lake { fill: #eeb485 }
+.sun-up .lake { fill: #c58f7f }
 .sun-up .near { fill: #38504a }
 .sun-up .ground path { fill: #27422a }
+
+.tussock { display: block; width: 100%; overflow: visible; fill: #27452e }
+.pale { fill: #3e6439 }

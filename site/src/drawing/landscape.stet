@@ -1,4 +1,4 @@
-// The hills behind the stone.
+// The hills behind the stone, and the grass in front of it.
 import random
 
 data Star { x: Int, y: Int, radius: F64 }
@@ -36,4 +36,36 @@ pub view Landscape(is_sun_up: Bool) {
       <path d="M0 50Q300 10 700 4T1600 44V120H0Z"/>
     </svg>
   </div>
+}
+
+// The grass round the foot of the stone. It's low in the middle, so that it hides no strokes.
+pub view Tussock() {
+  <svg class="tussock" viewBox="-150 -40 300 40" aria-hidden="true">
+    for at, blade in blades key at {
+      <path class.pale={at % 3 == 0} d={blade.path()}/>
+    }
+  </svg>
+}
+
+data Blade { x: Int, y: Int, height: Int, lean: Int }
+
+fn Blade.path(self) -> Text {
+  rise = "M{@x - 2} {@y}q0 {-@height / 2} {@lean} {-@height}"
+  "{rise}Q{@x + 2} {@y - @height / 2} {@x + 2} {@y}Z"
+}
+
+const blades: List<Blade> = sow_grass()
+
+fn sow_grass() -> List<Blade> {
+  var rng = random.new(3)
+  List.filled_by(130, at => {
+    x = at * 2 - 130
+    tallest = max(7, 38 - (x.abs() - 88).abs() * 3 / 4)
+    Blade {
+      x,
+      y: rng.between(2, 9),
+      height: rng.between(tallest / 2, tallest),
+      lean: rng.between(-7, 10),
+    }
+  })
 }

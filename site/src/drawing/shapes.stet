@@ -71,9 +71,9 @@ pub fn outline(fragment: Fragment) -> List<Point> {
 pub fn cut(mark: Mark, y: Int) -> Line? {
   (left, right, rise) = match mark {
     :blank => return none
-    :right => (0, 40, 0)
-    :left => (-40, 0, 0)
-    :across => (-36, 36, 10)
+    :right => (0, 36, 0)
+    :left => (-36, 0, 0)
+    :across => (-33, 33, 9)
     :notch => (-8, 8, 0)
   }
 

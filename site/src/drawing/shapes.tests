@@ -36,8 +36,8 @@ test "no break runs through a stroke" {
       marks: List<Mark> = if end == :worn { [:blank, mark, :blank] } else { [mark] }
       fragment = Fragment { bottom: end, marks, top: end }
       for point in cut_ends(fragment) {
-        expect F64(point.y) >= edge_height(bottom_edge(fragment), point.x) + 3.0
-        expect F64(point.y) <= edge_height(top_edge(fragment), point.x) - 3.0
+        expect F64(point.y) >= edge_height(bottom_edge(fragment), point.x) + 4.5
+        expect F64(point.y) <= edge_height(top_edge(fragment), point.x) - 4.5
       }
     }
   }

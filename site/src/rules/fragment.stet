@@ -6,13 +6,13 @@ pub const profile_points = 11
 // The shape of a break is its height at each of some points, from left to right. They all follow
 // the stone's grain in the middle, where the strokes are, and differ at the sides.
 pub table Break | profile: [Int; 11] {
-  slope         | [-19, -16, -10, -6, -2, 0, 2, 6, 10, 16, 19]
-  wave          | [16, 14, 4, -6, -2, 0, 2, 6, -4, -14, -16]
-  saw           | [6, -18, 8, -6, -2, 0, 2, 6, -8, 18, -6]
-  hill          | [-19, -16, -10, -6, -2, 0, 2, 6, -4, -14, -18]
-  dale          | [18, 14, 4, -6, -2, 0, 2, 6, 10, 16, 19]
-  horns         | [-6, 17, -4, -6, -2, 0, 2, 6, 1, 19, -4]
-  fangs         | [4, -19, -1, -6, -2, 0, 2, 6, 4, -17, 6]
+  slope         | [-19, -16, -10, -7, -3, 0, 3, 7, 10, 16, 19]
+  wave          | [16, 14, 4, -7, -3, 0, 3, 7, -4, -14, -16]
+  saw           | [6, -18, 8, -7, -3, 0, 3, 7, -8, 18, -6]
+  hill          | [-19, -16, -10, -7, -3, 0, 3, 7, -4, -14, -18]
+  dale          | [18, 14, 4, -7, -3, 0, 3, 7, 10, 16, 19]
+  horns         | [-6, 17, -4, -7, -3, 0, 3, 7, 1, 19, -4]
+  fangs         | [4, -19, -1, -7, -3, 0, 3, 7, 4, -17, 6]
 }
 
 // What the break looks like upside down.

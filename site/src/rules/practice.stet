@@ -8,7 +8,7 @@ pub const stones: List<Puzzle> = [
     clue: "It climbs over the hill each morning.",
     answers: ["SUN"],
     fragments: ["hill ooo. saw", "worn .>>>>. hill", "saw >>>>>. worn"].map(parse_fragment),
-    advice: "Stack the fragments so that their breaks fit. Ogham is read from the ground up.",
+    advice: "Stack the fragments so that their breaks fit. The strokes are read from the ground up.",
     afterword: "In Irish, the sun is grian.",
   },
   Puzzle {

@@ -27,6 +27,14 @@
 
 section { position: relative }
 
+.foot {
+  position: absolute;
+  inset: auto 0 var(--ground);
+  width: calc(300 * var(--unit));
+  margin-inline: auto;
+  pointer-events: none;
+}
+
 .note {
   position: absolute;
   margin: 0;
@@ -132,9 +140,12 @@ section :global(.lifted) :is(.buttons, .annotations) { display: none }
 .buttons button:hover { border-color: var(--gold); color: var(--gold) }
 
 .restored .stone { --cut: #ffe29a; --cut-light: drop-shadow(0 0 1px #3a2300) drop-shadow(0 0 5px #e88f10) }
-.restored .stone .buttons:not(:hover, :focus-within) { opacity: 0.35 }
+.restored .stone .piece .buttons:not(:hover, :has(:focus-visible)) { opacity: 0.3 }
+.tray { transition: background 2s, border-color 2s }
+.restored .tray { border-color: transparent; background: transparent }
+.restored .tray :is(h2, .note) { opacity: 0 }
 
-.grass { grid-area: 1 / 2; align-self: end; position: relative; padding-bottom: 10px }
+.tools { grid-area: 1 / 2; align-self: end; position: relative; padding-bottom: 10px }
 
 .hint { grid-area: 1 / 2; place-self: start center; position: relative; z-index: 2; pointer-events: none }
 .hint p { margin: 8px 8px 0; padding: 6px 14px; border-radius: 16px; background: var(--gold); color: #1b2228; font-weight: 600 }
@@ -146,7 +157,8 @@ section :global(.lifted) :is(.buttons, .annotations) { display: none }
   .tray { margin-bottom: 0; padding-inline: 4px }
   .tray h2 { text-align: center }
   .stone { padding-right: 30px }
-  .stone .note { right: 30px; padding: 6px; font-size: 0.8rem }
-  .grass { grid-area: 2 / 1 / auto / span 2; padding-block: 4px }
+  .stone .note, .foot { right: 30px }
+  .stone .note { padding: 6px; font-size: 0.8rem }
+  .tools { grid-area: 2 / 1 / auto / span 2; padding-block: 4px }
   .hint p { font-size: 0.8rem }
 }

@@ -1,6 +1,7 @@
 // The hillside, where the loose fragments lie and the stone is raised.
 import icons { Icon }
 import extra/sortable
+import ../drawing/landscape { Tussock }
 import ../drawing/margin
 import ../drawing/shapes
 import ../drawing/stone { FragmentPicture }
@@ -14,7 +15,9 @@ pub view Field(game: play, children: view()) {
   // The styles scale the stone by these, so that it fits the window with every piece on it.
   live pieces = game.board.stack + game.board.tray
   live full_height = @pieces.sum(piece => shapes.height(piece.fragment))
-  live stack_height = game.board.stack.sum(piece => shapes.height(piece.fragment) + lift_under(game.board.stack, piece.number))
+  live stack_height = game.board.stack.sum(
+    piece => shapes.height(piece.fragment) + lift_under(game.board.stack, piece.number)
+  )
 
   <div
     class="field"
@@ -39,11 +42,12 @@ pub view Field(game: play, children: view()) {
           <PieceRow game={game} piece={piece} is_stacked={true}/>
         }
       </sortable.Column>
+      <div class="foot"><Tussock/></div>
       if game.shown.is_empty() {
         <p class="note">"Drag a fragment here to start the stone."</p>
       }
     </section>
-    <div class="grass">children()</div>
+    <div class="tools">children()</div>
     <div class="hint" role="status">
       if game.hint is some(hint) { <p>{describe_hint(hint)}</p> }
     </div>

@@ -20,7 +20,11 @@ main {
 
 .riddle { margin: 6px 0; font: italic 1.4rem / 1.25 var(--font-heading); overflow-wrap: anywhere }
 .riddle small { color: var(--gold); font: 0.8rem var(--font-sans); white-space: nowrap }
-.advice { margin: 0; color: var(--mist) }
+
+/* Both texts take up room, so that the stone doesn't jump when one replaces the other. */
+.advice { display: grid; color: var(--mist) }
+.advice p { grid-area: 1 / 1; margin: 0 }
+.unseen { visibility: hidden }
 
 .onward { display: flex; flex-wrap: wrap; align-items: center; gap: 6px 12px; margin-top: 10px }
 

@@ -30,9 +30,10 @@ pub view Game(puzzle: Puzzle, children: view(), on.restore: Text) {
         "{puzzle.clue} "
         if puzzle.answers.first() is some(answer) { <small>"{answer.size} letters"</small> }
       </p>
-      <p class="advice">
-        {if @game.is_restored { puzzle.afterword } else { puzzle.advice }}
-      </p>
+      <div class="advice">
+        <p class.unseen={@game.is_restored}>{puzzle.advice}</p>
+        <p class.unseen={not @game.is_restored}>{puzzle.afterword}</p>
+      </div>
     </section>
     <div class="hillside">
       <Landscape is_sun_up={@game.is_restored}/>

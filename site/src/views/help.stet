@@ -26,7 +26,9 @@ pub view Help(on.close) {
       </figure>
       <figure>
         <Example stack={merging}/>
-        <figcaption>"Like strokes that meet at a join, with no blank between, are one letter."</figcaption>
+        <figcaption>
+          "Like strokes that meet at a join, with no blank between, are one letter."
+        </figcaption>
       </figure>
       <figure>
         <Example stack={too_many}/>
@@ -50,7 +52,9 @@ pub view Help(on.close) {
 view Example(stack: List<Fragment>) {
   <div class="example">
     for at, fragment in stack key at {
-      <div><FragmentPicture fragment={fragment} grain={at}/><Annotations stack={stack} position={at}/></div>
+      <div>
+        <FragmentPicture fragment={fragment} grain={at}/><Annotations stack={stack} position={at}/>
+      </div>
     }
   </div>
 }
