@@ -187,3 +187,8 @@ test "on a phone, the way on is in the window as soon as the stone is restored" 
   button = tab.bounding_box("Next stone")
   expect button.y >= 0.0 and button.y + button.height <= 700.0
 }
+
+test "the page survives being used at random" {
+  set_time_limit(120s)
+  open_tab("/?stone=9").run_random_steps(60)
+}

@@ -85,7 +85,11 @@ pub fn find_groups(marks: [Mark]) -> List<Group> {
 // Spells the groups out, with a question mark for each one that's unreadable.
 pub fn spell(groups: [Group]) -> Text { groups.map(group => group.text()).join("") }
 
-pub fn Group.text(self) -> Text { @letter()?.text else "?" }
+pub fn Group.text(self) -> Text {
+  claim (result == "?") == (@end - @start > 5)
+
+  @letter()?.text else "?"
+}
 
 // Reads marks that are written in source code, from the bottom up, such as ">>.ooo./".
 pub fn parse_marks(notation: Str) -> List<Mark> {

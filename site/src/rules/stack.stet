@@ -5,7 +5,12 @@ import ./ogham { Group, Mark, find_groups, is_whole_run, spell }
 // A join leaves no trace here, which is how strokes on either side of it come to be one letter.
 pub fn marks_of(stack: [Fragment]) -> List<Mark> { stack.flat_map(fragment => fragment.marks) }
 
-pub fn groups_of(stack: [Fragment]) -> List<Group> { find_groups(marks_of(stack)) }
+pub fn groups_of(stack: [Fragment]) -> List<Group> {
+  // Wherever the joins fall, no run of like strokes is read as two groups.
+  claim every group in result { is_whole_run(marks_of(stack), group) }
+
+  find_groups(marks_of(stack))
+}
 
 pub fn reading_of(stack: [Fragment]) -> Text { spell(groups_of(stack)) }
 
