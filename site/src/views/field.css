@@ -110,7 +110,7 @@ section :global(.lifted) :is(.buttons, .annotations) { display: none }
 .number {
   position: absolute;
   top: 50%;
-  left: 13%;
+  left: 21%;
   translate: -50% -50%;
   color: #23272b;
   font: italic 600 max(11px, 14 * var(--unit)) var(--font-heading);

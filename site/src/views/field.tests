@@ -1,0 +1,62 @@
+// These measure the stone on the screen, and compare it with what the page says.
+import test_tabs { BoundingBox, BrowserTab, css, open_tab, wait }
+import ../player { raise }
+
+with test_tabs
+
+fn middle(box: BoundingBox) -> F64 { box.y + box.height / 2.0 }
+
+fn from_the_ground(tab: BrowserTab, selector: Str) -> List<BoundingBox> {
+  var boxes = tab.bounding_boxes(css(selector))
+  boxes.sort_with((a, b) => middle(a) > middle(b))
+  boxes
+}
+
+// Writes down the strokes that show, with a dot wherever there's more than a step between two.
+fn strokes_on_screen(tab: BrowserTab) -> Text {
+  stone = tab.bounding_boxes(css(".stone .fragment"))[0]
+  unit = stone.width / 200.0
+  edge = stone.x + stone.width / 2.0
+  cuts = from_the_ground(tab, ".stone .cut")
+  var notation = ""
+  for at, cut in cuts {
+    if at > 0 and middle(cuts[at - 1]) - middle(cut) > 22.0 * unit { notation.push('.') }
+    notation.push(match (cut.x < edge - 20.0 * unit, cut.x + cut.width > edge + 20.0 * unit) {
+      (true, true) => '/'
+      (true, false) => '<'
+      (false, true) => '>'
+      (false, false) => 'o'
+    })
+  }
+
+  notation
+}
+
+test "the strokes on the screen spell SALMON, and each label is level with its letter" {
+  tab = open_tab("/?stone=11")
+  raise(tab, [-6, -4, -1, 7, 3])
+  wait(1s)
+  expect strokes_on_screen(tab) == ">>>>.o.>>./.oo.>>>>>"
+
+  cuts = from_the_ground(tab, ".stone .cut")
+  labels = from_the_ground(tab, ".stone .bracket text")
+  for at, (first, last) in [(0, 3), (4, 4), (5, 6), (7, 7), (8, 9), (10, 14)] {
+    expect (middle(labels[at]) - (middle(cuts[first]) + middle(cuts[last])) / 2.0).abs() < 3.0
+  }
+}
+
+test "a fragment is held up by a break that doesn't fit, and settles when it does" {
+  tab = open_tab("/")
+  raise(tab, [2, -1])
+  wait(1s)
+  raised = from_the_ground(tab, ".stone .fragment")
+
+  // The hill's height of -4 meets the saw's tooth at -8, and the picture is 200 units wide.
+  lift = 4.0 * raised[0].width / 200.0
+  expect (raised[0].y - (raised[1].y + raised[1].height) - lift).abs() < 1.0
+
+  tab.click("Turn fragment 1 over")
+  wait(1s)
+  settled = from_the_ground(tab, ".stone .fragment")
+  expect (settled[0].y - (settled[1].y + settled[1].height)).abs() < 1.0
+}
