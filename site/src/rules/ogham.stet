@@ -68,7 +68,6 @@ pub fn find_groups(marks: [Mark]) -> List<Group> {
     // The groups account for all that's below `start`, and the run that begins there reaches `at`.
     invariant 0 <= start <= at and (at < marks.size or start == at)
     invariant at == marks.size or (every step in start..at { marks[step] == marks[at] })
-    invariant start == 0 or start == marks.size or marks[start - 1] != marks[start]
     invariant every group in groups { is_whole_run(marks, group) and group.end <= start }
     invariant every step in 0..start {
       marks[step] == :blank or (any group in groups { group.start <= step < group.end })
