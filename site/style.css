@@ -20,11 +20,29 @@
 
 body { margin: 0; background: #0d1526; color: var(--chalk) }
 
-h2 { margin: 0; color: var(--mist); font: 600 0.75rem var(--font-sans); letter-spacing: 0.12em; text-transform: uppercase }
-dialog { border-color: var(--panel-edge); background: #141e31 }
-dialog h2 { color: var(--chalk); font: 500 1.5rem var(--font-heading); letter-spacing: 0; text-transform: none }
+h2 {
+  margin: 0;
+  color: var(--mist);
+  font: 600 0.75rem var(--font-sans);
+  letter-spacing: 0.12em;
+  text-transform: uppercase;
+}
 
-.panel { padding: 14px 16px; border: 1px solid var(--panel-edge); border-radius: 16px; background: var(--panel) }
+dialog { border-color: var(--panel-edge); background: #141e31 }
+
+dialog h2 {
+  color: var(--chalk);
+  font: 500 1.5rem var(--font-heading);
+  letter-spacing: 0;
+  text-transform: none;
+}
+
+.panel {
+  padding: 14px 16px;
+  border: 1px solid var(--panel-edge);
+  border-radius: 16px;
+  background: var(--panel);
+}
 
 @media (prefers-reduced-motion: reduce) {
   *, ::before { animation: none !important; transition: none !important }

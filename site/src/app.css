@@ -27,5 +27,11 @@ h1 { margin: 0; font-size: 1.55rem; font-weight: 500; letter-spacing: 0.01em }
   h1 { font-size: 1.25rem }
 
   /* The buttons' words are kept for screen readers. */
-  .actions span { position: absolute; width: 1px; height: 1px; overflow: hidden; clip-path: inset(50%) }
+  .actions span {
+    position: absolute;
+    width: 1px;
+    height: 1px;
+    overflow: hidden;
+    clip-path: inset(50%);
+  }
 }

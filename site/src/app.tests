@@ -18,7 +18,9 @@ test "the buttons stack the fragments and take them off again" {
 
 test "a fragment can be dragged on top of the stone, under it and off it" {
   tab = open_tab("/")
-  raise(tab, [1])
+  hold_over(tab, 1, css(".stone .sortable"), 300.0)
+  tab.pointer_up()
+  wait(1s)
   hold_over(tab, 3, css(".stone .sortable"), 30.0)
   tab.pointer_up()
   wait(1s)

@@ -1,6 +1,20 @@
-svg { position: absolute; inset: 0; z-index: 1; width: 100%; height: 100%; overflow: visible; pointer-events: none }
+svg {
+  position: absolute;
+  inset: 0;
+  z-index: 1;
+  width: 100%;
+  height: 100%;
+  overflow: visible;
+  pointer-events: none;
+}
 
-.misfit { fill: none; stroke: #ff6a4d; stroke-width: 3.5; stroke-linejoin: round; stroke-linecap: round }
+.misfit {
+  fill: none;
+  stroke: #ff6a4d;
+  stroke-width: 3.5;
+  stroke-linejoin: round;
+  stroke-linecap: round;
+}
 
 .bracket { color: var(--cut, var(--chalk)) }
 .unreadable { color: var(--rust) }

@@ -1,7 +1,20 @@
 h2 { margin-bottom: 6px }
 
-.family { display: grid; grid-template-columns: 16px repeat(5, 1fr); align-items: center; gap: 3px; margin-top: 3px }
-.family-name { color: var(--mist); font-size: 0.72rem; line-height: 1; writing-mode: vertical-rl; rotate: 180deg }
+.family {
+  display: grid;
+  grid-template-columns: 16px repeat(5, 1fr);
+  align-items: center;
+  gap: 3px;
+  margin-top: 3px;
+}
+
+.family-name {
+  color: var(--mist);
+  font-size: 0.72rem;
+  line-height: 1;
+  writing-mode: vertical-rl;
+  rotate: 180deg;
+}
 
 .entry {
   --cut: var(--chalk);

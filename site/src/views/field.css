@@ -82,7 +82,13 @@ section :global(.sortable-row), section :global(.sortable-gap) {
 
 section :global(.sortable-row:not(.lifted)) { position: relative }
 section :global(.sortable-row.lifted) { filter: drop-shadow(0 10px 12px #000a) }
-section :global(.sortable-gap) { border-radius: 8px; background: #f3cd7a28; outline: 2px dashed #f3cd7a90; outline-offset: -2px }
+
+section :global(.sortable-gap) {
+  border-radius: 8px;
+  background: #f3cd7a28;
+  outline: 2px dashed #f3cd7a90;
+  outline-offset: -2px;
+}
 
 section :global(.sortable-handle) {
   position: absolute;
@@ -139,7 +145,11 @@ section :global(.lifted) :is(.buttons, .annotations) { display: none }
 
 .buttons button:hover { border-color: var(--gold); color: var(--gold) }
 
-.restored .stone { --cut: #ffe29a; --cut-light: drop-shadow(0 0 1px #3a2300) drop-shadow(0 0 5px #e88f10) }
+.restored .stone {
+  --cut: #ffe29a;
+  --cut-light: drop-shadow(0 0 1px #3a2300) drop-shadow(0 0 5px #e88f10);
+}
+
 .restored .stone .piece .buttons:not(:hover, :has(:focus-visible)) { opacity: 0.3 }
 .tray { transition: background 2s, border-color 2s }
 .restored .tray { border-color: transparent; background: transparent }
@@ -147,13 +157,35 @@ section :global(.lifted) :is(.buttons, .annotations) { display: none }
 
 .tools { grid-area: 1 / 2; align-self: end; position: relative; padding-bottom: 10px }
 
-.hint { grid-area: 1 / 2; place-self: start center; position: relative; z-index: 2; pointer-events: none }
-.hint p { margin: 8px 8px 0; padding: 6px 14px; border-radius: 16px; background: var(--gold); color: #1b2228; font-weight: 600 }
+.hint {
+  grid-area: 1 / 2;
+  place-self: start center;
+  position: relative;
+  z-index: 2;
+  pointer-events: none;
+}
+
+.hint p {
+  margin: 8px 8px 0;
+  padding: 6px 14px;
+  border-radius: 16px;
+  background: var(--gold);
+  color: #1b2228;
+  font-weight: 600;
+}
+
 .hinted :global(.rim) { stroke: var(--gold); stroke-width: 4 }
 .hinted { filter: drop-shadow(0 0 8px #f3cd7aaa) }
 
 @media (width < 700px) {
-  .field { --button: 29px; --button-gap: 2px; --largest-unit: calc((100vw - 182px) / 360); --ground: 16px; grid-template-rows: 1fr auto }
+  .field {
+    --button: 29px;
+    --button-gap: 2px;
+    --largest-unit: calc((100vw - 182px) / 360);
+    --ground: 16px;
+    grid-template-rows: 1fr auto;
+  }
+
   .tray { margin-bottom: 0; padding-inline: 4px }
   .tray h2 { text-align: center }
   .stone { padding-right: 30px }

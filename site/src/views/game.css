@@ -42,7 +42,14 @@ main {
   .chart { margin-bottom: 72px }
 
   /* The desk may be below the window, and the way on shouldn't be missed. */
-  .onward { position: fixed; inset: auto 0 0; z-index: 3; justify-content: center; padding: 10px; background: #0b1220 }
+  .onward {
+    position: fixed;
+    inset: auto 0 0;
+    z-index: 3;
+    justify-content: center;
+    padding: 10px;
+    background: #0b1220;
+  }
 }
 
 @media (700px <= width < 1100px) {

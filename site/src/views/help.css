@@ -20,8 +20,29 @@ figure:first-child { flex-basis: 260px }
 figcaption { align-self: start; color: var(--mist); font-size: 0.875rem; text-align: center }
 .pictures { display: flex }
 
-.example { display: flex; flex-direction: column-reverse; width: 116px; margin-inline: auto; padding-left: 20px; box-sizing: content-box }
+.example {
+  display: flex;
+  flex-direction: column-reverse;
+  width: 116px;
+  margin-inline: auto;
+  padding-left: 20px;
+  box-sizing: content-box;
+}
+
 .example > div { position: relative }
 
-.controls { display: grid; grid-template-columns: repeat(auto-fit, minmax(240px, 1fr)); gap: 0 32px; margin-top: 8px }
-footer { display: flex; flex-wrap: wrap; align-items: center; justify-content: space-between; gap: 10px; margin-top: 14px }
+.controls {
+  display: grid;
+  grid-template-columns: repeat(auto-fit, minmax(240px, 1fr));
+  gap: 0 32px;
+  margin-top: 8px;
+}
+
+footer {
+  display: flex;
+  flex-wrap: wrap;
+  align-items: center;
+  justify-content: space-between;
+  gap: 10px;
+  margin-top: 14px;
+}

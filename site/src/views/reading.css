@@ -1,4 +1,12 @@
-.letters { display: flex; flex-wrap: wrap; gap: 5px; min-height: 44px; margin: 10px 0 8px; padding: 0; list-style: none }
+.letters {
+  display: flex;
+  flex-wrap: wrap;
+  gap: 5px;
+  min-height: 44px;
+  margin: 10px 0 8px;
+  padding: 0;
+  list-style: none;
+}
 
 .letters li, .letters:empty::before {
   display: grid;
@@ -20,7 +28,13 @@
   animation: arrive 0.25s ease-out;
 }
 
-.letters .unreadable { background: #4a1d17; color: var(--rust); outline: 1px dashed; outline-offset: -1px }
+.letters .unreadable {
+  background: #4a1d17;
+  color: var(--rust);
+  outline: 1px dashed;
+  outline-offset: -1px;
+}
+
 [data-verdict="accepted"] li { background: linear-gradient(#ffe7ab, #e9b858) }
 
 @keyframes arrive {
