@@ -1,4 +1,5 @@
 // The ogham alphabet, and how a line of marks is read.
+import ./inscription { a_run_adds_its_text, inscription, run_text }
 
 // A stone's edge is divided into equal steps, and each step holds one mark. A stroke goes to the
 // right of the edge, to its left, or slantwise across it, or is only a notch in it.
@@ -55,25 +56,39 @@ pub spec fn is_whole_run(marks: [Mark], group: Group) -> Bool {
     and (group.end == marks.size or marks[group.end] != group.mark)
 }
 
+// Whether each group is a whole run, they go from the bottom up, and every stroke is in one.
+pub spec fn are_the_runs(marks: [Mark], groups: [Group]) -> Bool {
+  (every group in groups { is_whole_run(marks, group) })
+    and (every i in 1..groups.size { groups[i - 1].end <= groups[i].start })
+    and (every at in 0..marks.size {
+      marks[at] == :blank or (any group in groups { group.start <= at < group.end })
+    })
+}
+
+pub spec fn spelling(groups: [Group]) -> [u8] {
+  groups.flat_map(group => run_text(group.mark, group.end - group.start))
+}
+
 // Finds the groups, from the bottom up. Only a blank or another kind of stroke ends one.
 pub fn find_groups(marks: [Mark]) -> List<Group> {
-  claim every group in result { is_whole_run(marks, group) }
-  claim every i in 1..result.size { result[i - 1].end <= result[i].start }
-  claim every at in 0..marks.size {
-    marks[at] == :blank or (any group in result { group.start <= at < group.end })
-  }
+  claim are_the_runs(marks, result)
+  claim spelling(result) == inscription(marks)
 
   var groups = List<Group>(), start = 0
   for at, mark in marks {
     // The groups account for all that's below `start`, and the run that begins there reaches `at`.
     invariant 0 <= start <= at and (at < marks.size or start == at)
+    invariant start == 0 or start == marks.size or marks[start - 1] != marks[start]
     invariant at == marks.size or (every step in start..at { marks[step] == marks[at] })
     invariant every group in groups { is_whole_run(marks, group) and group.end <= start }
     invariant every step in 0..start {
       marks[step] == :blank or (any group in groups { group.start <= step < group.end })
     }
 
+    invariant spelling(groups) == inscription(marks[..start])
+
     if marks.get(at + 1) == mark { continue }
+    proof a_run_adds_its_text(marks[..at + 1], start, mark)
     if mark != :blank { groups.push(Group { mark, start, end: at + 1 }) }
     start = at + 1
   }
@@ -82,9 +97,14 @@ pub fn find_groups(marks: [Mark]) -> List<Group> {
 }
 
 // Spells the groups out, with a question mark for each one that's unreadable.
-pub fn spell(groups: [Group]) -> Text { groups.map(group => group.text()).join("") }
+pub fn spell(groups: [Group]) -> Text {
+  claim result == spelling(groups)
+
+  groups.map(group => group.text()).join("")
+}
 
 pub fn Group.text(self) -> Text {
+  claim result == run_text(@mark, @end - @start)
   claim (result == "?") == (@end - @start > 5)
 
   @letter()?.text else "?"

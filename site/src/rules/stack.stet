@@ -1,20 +1,37 @@
 // What a stack of fragments says, and whether it's accepted. A stack is listed from the bottom up.
 import ./fragment { Fragment, fits }
-import ./ogham { Group, Mark, find_groups, is_whole_run, spell }
+import ./inscription { inscription }
+import ./ogham { Group, Mark, are_the_runs, find_groups, spell, spelling }
 
 // A join leaves no trace here, which is how strokes on either side of it come to be one letter.
-pub fn marks_of(stack: [Fragment]) -> List<Mark> { stack.flat_map(fragment => fragment.marks) }
+pub fn marks_of(stack: [Fragment]) -> List<Mark> {
+  // Each fragment's marks come in their own order, right above those of the fragments under it.
+  claim result.size == steps_in(stack)
+  claim every i, fragment in stack {
+    every at, mark in fragment.marks { result.get(steps_in(stack[..i]) + at) == mark }
+  }
+
+  stack.flat_map(fragment => fragment.marks)
+}
+
+spec fn steps_in(stack: [Fragment]) -> Int { stack.sum(fragment => fragment.marks.size) }
 
 pub fn groups_of(stack: [Fragment]) -> List<Group> {
   // Wherever the joins fall, no run of like strokes is read as two groups.
-  claim every group in result { is_whole_run(marks_of(stack), group) }
+  claim are_the_runs(marks_of(stack), result)
+  claim spelling(result) == inscription(marks_of(stack))
 
   find_groups(marks_of(stack))
 }
 
-pub fn reading_of(stack: [Fragment]) -> Text { spell(groups_of(stack)) }
+pub fn reading_of(stack: [Fragment]) -> Text {
+  claim result == inscription(marks_of(stack))
+
+  spell(groups_of(stack))
+}
 
 pub fn count_misfits(stack: [Fragment]) -> Int {
+  claim result == range_list(1, stack.size).count(at => not fits(stack[at - 1], stack[at]))
   claim (result == 0) == breaks_fit(stack)
 
   var misfits = 0
@@ -44,7 +61,7 @@ pub fn judge(stack: [Fragment], answers: [Text]) -> Verdict {
   claim (result == :accepted)
     == (breaks_fit(stack)
       and not has_six_in_a_row(marks_of(stack))
-      and answers.has(reading_of(stack)))
+      and (any answer in answers { answer == inscription(marks_of(stack)) }))
   claim (result == :misfit) == not breaks_fit(stack)
   claim (result == :unreadable) == (breaks_fit(stack) and has_six_in_a_row(marks_of(stack)))
 
