@@ -62,10 +62,22 @@ pub fn Fragment.turned(self) -> Fragment {
     }
   }
 
+  claim is_rotated(@top, result.bottom) and is_rotated(@bottom, result.top)
+
   Fragment {
     bottom: @top.turned(),
     marks: @marks.reversed().map(turned_mark),
     top: @bottom.turned(),
+  }
+}
+
+spec fn is_rotated(end: End, turned: End) -> Bool {
+  match (end, turned) {
+    (:worn, :worn) => true
+    (:broken(was), :broken(now)) => every at in 0..profile_points {
+      now.profile[at] == -was.profile[profile_points - 1 - at]
+    }
+    else => false
   }
 }
 
