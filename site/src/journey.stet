@@ -2,9 +2,9 @@
 import router
 import storage
 import ./rules/practice { stones }
-import ./rules/progress { Progress }
+import ./rules/progress { Progress, Restoration }
 
-live saved = storage.slot("ogham-progress", Progress {})
+live saved = storage.slot("ogham-progress", Progress())
 pub live progress: Progress = @saved.value
 
 // This is settled as the page loads, so that restoring a stone doesn't whisk it away.
@@ -17,4 +17,4 @@ fn number_in_address() -> Int? {
   if 1 <= asked <= stones.size { asked } else { none }
 }
 
-pub fn record(word: Text) { @saved.change(it => it.add(word)) }
+pub fn record(restoration: Restoration) { @saved.change(it => it.add(restoration)) }

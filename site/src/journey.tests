@@ -93,6 +93,26 @@ test "a stone isn't recorded if its last piece is only held in place" {
   expect tab.count(css("nav .restored")) == 0
 }
 
+test "the right word isn't recorded until its joins fit, and then it is for good" {
+  tab = open_tab("/")
+  raise(tab, [2, -1, 3])
+  expect reading(tab) == "S U N" and tab.count(css("nav .restored")) == 0
+  expect tab.stored(:local, "ogham-progress") is none
+
+  tab.click("Turn fragment 1 over")
+  tab.click("Start over")
+  expect tab.texts(css("nav .restored")) == ["1"]
+  expect tab.stored(:local, "ogham-progress") == `{"words":["SUN"]}`
+}
+
+test "progress that's already saved is read, and with every stone standing the first is opened" {
+  words = solutions.map(((_, word)) => `"` + word.replace(" ", "") + `"`)
+  tab = open_blank_tab()
+  tab.store(:local, "ogham-progress", `{"words":[` + words.join(",") + "]}")
+  tab.visit("/")
+  expect tab.count(css("nav .restored")) == 12 and tab.is_visible("Three Pieces")
+}
+
 test "two tabs keep each other's progress" {
   one = open_tab("/?stone=1")
   other = open_tab("/?stone=2")

@@ -3,8 +3,9 @@ import extra/sortable
 import extra/undo
 import ./rules/board { Board, Piece, Place, fragments_of }
 import ./rules/hints { Hint, next_hint }
+import ./rules/progress { Restoration }
 import ./rules/puzzle { Puzzle }
-import ./rules/stack { Verdict, groups_of, judge, reading_of }
+import ./rules/stack { Verdict, groups_of, judge }
 
 // The two lists that pieces move between, from left to right as the arrow keys expect.
 pub const tray_list = 0
@@ -13,8 +14,8 @@ pub const stack_list = 1
 // What the last move turned over, which is drawn spinning into place.
 pub type Turned = nothing | piece(Int) | stack
 
-// `on.restore` is sent the word whenever a move leaves a stack that's accepted.
-pub helper play(puzzle: Puzzle, on.restore: Text) {
+// `on.restore` is called whenever a move leaves a stack that's accepted.
+pub helper play(puzzle: Puzzle, on.restore: Restoration) {
   pub var board = Board(puzzle.fragments)
   var history = undo.History<Board>.new()
   pub var just_turned = Turned.nothing
@@ -82,8 +83,8 @@ pub helper play(puzzle: Puzzle, on.restore: Text) {
   fn settle(turned: Turned) {
     @just_turned = turned
     update_hint()
-    stack = fragments_of(@board.stack)
-    if judge(stack, puzzle.answers) == :accepted { on.restore(reading_of(stack)) }
+    restoration = Restoration.of(fragments_of(@board.stack), puzzle.answers) else return
+    on.restore(restoration)
   }
 
   // A hint may take two moves to follow, so it stays until its piece has been dealt with.

@@ -14,6 +14,16 @@ test "every answer to every practice stone can be raised, from one worn end to t
   }
 }
 
+// Progress is a list of words, so a shared answer would restore two stones at once.
+test "no two stones have the same answer" {
+  answers = stones.flat_map(puzzle => puzzle.answers)
+  expect Set.of(answers).size == answers.size
+}
+
+test "a clue's count of letters is true of all its answers" {
+  expect stones.all(puzzle => puzzle.answers.all(answer => answer.size == puzzle.answers[0].size))
+}
+
 test "each stone leaves over as many fragments as its advice says" {
   left_over = stones.flat_map(puzzle => puzzle.answers.map(answer => {
     found = solver.finish([], Board(puzzle.fragments).tray, [answer]) else []

@@ -2,6 +2,7 @@
 import widgets/shortcuts
 import ../drawing/landscape { Landscape }
 import ../play { play }
+import ../rules/progress { Restoration }
 import ../rules/puzzle { Puzzle }
 import ./chart { Chart }
 import ./field { Field }
@@ -9,7 +10,7 @@ import ./reading { Reading }
 import ./toolbar { Command, Toolbar, keyed_commands }
 
 // `children` say where to go next, and are shown once the stone is restored.
-pub view Game(puzzle: Puzzle, children: view(), on.restore: Text) {
+pub view Game(puzzle: Puzzle, children: view(), on.restore: Restoration) {
   live game = play(puzzle, on.restore: on.restore(value))
   var listener = shortcuts.Listener()
 
