@@ -74,6 +74,7 @@ test "six notches that meet at a good join are unreadable, and aren't taken for 
   raise(tab, [-5, -1])
   expect reading(tab) == "H ? L" and tab.texts(css(".letters .unreadable")) == ["?"]
   expect tab.texts(css(".bracket.unreadable text")) == ["?"]
+  expect tab.texts(css(".lit b")) == ["L", "H"]
   expect verdict(tab) == "A group of 6 strokes is unreadable. No letter has more than five."
 }
 

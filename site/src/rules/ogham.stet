@@ -48,6 +48,13 @@ pub fn Group.letter(self) -> Letter? {
   Letter.all.first_where(letter => letter.mark == @mark and letter.strokes == @strokes())
 }
 
+pub fn Letter.is_among(self, groups: [Group]) -> Bool {
+  claim result
+    == any group in groups { group.mark == @mark and group.end - group.start == @strokes }
+
+  groups.any(group => group.letter() == self)
+}
+
 // Whether the group is all of a run: it has only its own strokes, and stops where they do.
 pub spec fn is_whole_run(marks: [Mark], group: Group) -> Bool {
   group.end <= marks.size

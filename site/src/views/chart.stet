@@ -18,7 +18,7 @@ pub view Chart(groups: List<Group>) {
     <div class="family" role="group" aria-label={family_name(mark)}>
       <span class="family-name" aria-hidden="true">{family_name(mark)}</span>
       for letter in Letter.all if letter.mark == mark {
-        <ChartEntry letter={letter} is_lit={groups.any(group => group.letter() == letter)}/>
+        <ChartEntry letter={letter} is_lit={letter.is_among(groups)}/>
       }
     </div>
   }
