@@ -73,5 +73,7 @@ pub fn shatter(stone: Fragment, edit rng: random.Rng) -> List<Fragment> {
 // Shuffles the fragments, and turns about half of them over.
 pub fn scatter(take fragments: List<Fragment>, edit rng: random.Rng) -> List<Fragment> {
   rng.shuffle(edit fragments)
-  fragments.map(fragment => if rng.chance(0.5) { fragment.turned() } else { fragment })
+
+  // Links rely on these draws, and `float` is promised not to change, where `chance` isn't.
+  fragments.map(fragment => if rng.float() < 0.5 { fragment.turned() } else { fragment })
 }

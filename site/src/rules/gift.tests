@@ -1,4 +1,6 @@
+import sha256
 import ./board { Board }
+import ./fragment { End, Fragment }
 import ./solver
 import ./stack { reading_of }
 
@@ -15,6 +17,13 @@ test "a gift that can't be carved says why" {
   expect Gift("cat", "  ") fails Flaw.no_clue
   expect Gift("cat", "é".repeat(101)) fails Flaw.clue_too_long
   expect Gift("abcdefgh", "é".repeat(100)).letters.size == 8
+}
+
+test "NG counts as one of a gift's letters, but as two in its answer" {
+  expect Gift("strangers", "Who?").letters.size == 8
+  expect Gift("singinging", "What?").puzzle().answers == ["SINGINGING"]
+  expect Gift("ngngngngngngngng", "Eight").letters.size == 8
+  expect Gift("ngngngngngngngnga", "Nine") fails Flaw.too_long
 }
 
 test "a carved stone reads as its word" (letters: List<Letter>) {
@@ -47,4 +56,58 @@ test "a link that's cut short is refused" {
 test "no link causes a panic" (code: Text, content: Text) {
   _ = from_code(code)?.puzzle()
   _ = from_code(codec.base64_url(content))?.puzzle()
+}
+
+fn end_name(end: End) -> Text {
+  if end is :broken(shape) { shape.name } else { "worn" }
+}
+
+fn notation(fragment: Fragment) -> Text {
+  marks = fragment.marks.map(mark => "{Char(".></o"[Int(mark)])}").join("")
+  "{end_name(fragment.bottom)} {marks} {end_name(fragment.top)}"
+}
+
+// These links and their puzzles were recorded from the page as it first shipped. People may have
+// such links, so a change to how stones break has to leave them alone.
+test "a link that has been sent still gives the puzzle that it gave then" {
+  (word, clue, code, fragments) = each(
+    ("AB", "Two letters", "QUI6VHdvIGxldHRlcnMK", "slope .>. worn, slope o. worn"),
+    (
+      "CAT",
+      "It purrs.",
+      "Q0FUOkl0IHB1cnJzLgo",
+      "slope .o. slope, slope <<<. worn, slope >>>>. worn",
+    ),
+    (
+      "SONG",
+      "Sing it: la >>> ???",
+      "U09ORzpTaW5nIGl0OiBsYSA-Pj4gPz8_Cg",
+      "slope ///. worn, worn .>>>> slope, slope .oo. slope",
+    ),
+    (
+      "STRANGERS",
+      "Níl aithne agat orthu?",
+      "U1RSQU5HRVJTOk7DrWwgYWl0aG5lIGFnYXQgb3J0aHU_Cg",
+      "wave .///.o wave, wave //// wave, horns .>>> wave, worn .<<<<. wave, "
+        + "wave .///// horns, wave /.oooo wave, worn .>>>>. wave",
+    ),
+  )
+
+  puzzle = (from_code(code) else panic("the link was refused")).puzzle()
+  expect puzzle.answers == [word] and puzzle.clue == clue
+  expect puzzle.fragments.map(notation).join(", ") == fragments
+  expect Gift(word, clue).code() == code
+}
+
+// A few links could miss a small change, such as to the odds that a fragment is turned.
+test "so do 400 more, of every length" {
+  var puzzles = ""
+  for number in 0..400 {
+    letters = List.filled_by(2 + number % 7, at => Letter.all[(number + at * (number / 20)) % 20])
+    gift = Gift { letters, clue: "Clue {number}" }
+    puzzles.add("{gift.code()} {gift.puzzle().fragments.map(notation).join(", ")}\n")
+  }
+
+  expect codec.hex(sha256.sha256(puzzles))
+    == "bf8e189bd3135cedec9274c6bc8f0b840654662a87c9ecd4ad90bcd5313c8ae5"
 }

@@ -41,6 +41,15 @@ test "a friend can open the copied link, and restore the stone" {
   expect friend.value("Word") == ""
 }
 
+test "a link that has been sent lays out the same fragments in the browser" {
+  tab = open_tab("/?gift=Q0FUOkl0IHB1cnJzLgo")
+  expect tab.texts(css(".tray .piece > .sr-only")) == [
+    "From the bottom: slope break, a gap, 1 notched on the edge, a gap, slope break.",
+    "From the bottom: slope break, 3 to the left, a gap, worn end.",
+    "From the bottom: slope break, 4 to the right, a gap, worn end.",
+  ]
+}
+
 test "trying a gift closes the dialog, and doesn't count as a practice stone" {
   tab = carve_word("sun", "It's bright")
   tab.click("Try it yourself")

@@ -1,0 +1,27 @@
+import ./fragment { parse_fragment }
+
+test "scattering gives every order, with each fragment either way up" {
+  fragments = ["worn .> hill", "hill o< saw", "saw /. worn"].map(parse_fragment)
+  var seen = Set<List<Fragment>>()
+  for seed in 0..1000 {
+    var rng = random.new(seed)
+    seen.add(scatter(fragments, edit rng))
+  }
+
+  expect seen.size == 6 * 8
+}
+
+test "each of the twenty letters can be typed in either case, and each vowel with its accent" {
+  word = each(
+    "blfsnhdtcqmgngzraouei",
+    "BLFSNHDTCQMGNGZRAOUEI",
+    "blfsnhdtcqmgngzráóúéí",
+    "BLFSNHDTCQMGNGZRÁÓÚÉÍ",
+  )
+  expect letters_of(word) == Letter.all
+}
+
+test "no other letter of English can" {
+  character = each('j', 'k', 'p', 'v', 'w', 'x', 'y')
+  expect letters_of("a{Char(character)}") fails NoSuchLetter { character: Char(character) }
+}
