@@ -2,8 +2,9 @@
 import random
 import unicode
 import ./fragment { Break, End, Fragment }
+import ./inscription { a_run_adds_its_text, inscription }
 import ./ogham { Letter, Mark }
-import ./stack { breaks_fit, marks_of }
+import ./stack { assembled, breaks_fit, has_six_in_a_row }
 
 pub type NoSuchLetter { pub character: Char }
 
@@ -33,14 +34,27 @@ fn unaccented(character: Char) -> Char {
   }
 }
 
-pub fn text_of(letters: [Letter]) -> Text { letters.map(letter => letter.text).join("") }
+pub fn text_of(letters: [Letter]) -> Text {
+  claim result == letters.flat_map(letter => letter.text.bytes)
+
+  letters.map(letter => letter.text).join("")
+}
 
 // An unbroken stone, with a blank before and after each letter.
 pub fn carve(letters: [Letter]) -> Fragment {
+  claim inscription(result.marks) == text_of(letters) and not has_six_in_a_row(result.marks)
+  claim result.marks.size > 2 * letters.size
+
   var marks: List<Mark> = [:blank]
-  for letter in letters {
+  for at, letter in letters {
+    invariant marks.last() == :blank and marks.size > 2 * at and not has_six_in_a_row(marks)
+    invariant inscription(marks) == letters[..at].flat_map(it => it.text.bytes)
+
+    spec below = marks.size
     marks.grow_by(letter.strokes, letter.mark)
+    proof a_run_adds_its_text(marks, below, letter.mark)
     marks.push(:blank)
+    proof a_run_adds_its_text(marks, marks.size - 1, :blank)
   }
 
   Fragment { bottom: :worn, marks, top: :worn }
@@ -51,14 +65,14 @@ const most_fragments = 7
 // Breaks a stone into fragments of about four steps, with no regard for its letters.
 pub fn shatter(stone: Fragment, edit rng: random.Rng) -> List<Fragment> {
   require stone.marks.size >= 4
-  claim breaks_fit(result) and marks_of(result) == stone.marks
+  claim breaks_fit(result) and assembled(result) == stone.marks
 
   // With only a few shapes, some breaks fit in more than one place.
   shapes = rng.sample(Break.all, 3)
   count = (stone.marks.size / 4).clamp(2, most_fragments)
   var fragments: List<Fragment> = [], start = 0, bottom = stone.bottom
   for at in 1..count {
-    invariant 0 <= start <= stone.marks.size and marks_of(fragments) == stone.marks[..start]
+    invariant 0 <= start <= stone.marks.size and assembled(fragments) == stone.marks[..start]
 
     end = at * stone.marks.size / count + rng.below(2)
     top = End.broken(shapes[rng.below(shapes.size)])
@@ -70,10 +84,30 @@ pub fn shatter(stone: Fragment, edit rng: random.Rng) -> List<Fragment> {
   fragments
 }
 
+// Whether `scattered` has each of the fragments once, in any order and either way up.
+pub spec fn is_scattering(scattered: [Fragment], fragments: [Fragment]) -> Bool {
+  any order: List<Fragment> {
+    is_permutation(order, fragments) and is_in_order(scattered, order)
+  }
+}
+
+spec fn is_in_order(scattered: [Fragment], order: [Fragment]) -> Bool {
+  scattered.size == order.size
+    and (every at, fragment in order {
+      scattered[at] == fragment or scattered[at] == fragment.turned()
+    })
+}
+
 // Shuffles the fragments, and turns about half of them over.
 pub fn scatter(take fragments: List<Fragment>, edit rng: random.Rng) -> List<Fragment> {
+  claim is_scattering(result, old fragments)
+
   rng.shuffle(edit fragments)
 
   // Links rely on these draws, and `float` is promised not to change, where `chance` isn't.
-  fragments.map(fragment => if rng.float() < 0.5 { fragment.turned() } else { fragment })
+  scattered =
+    fragments.map(fragment => if rng.float() < 0.5 { fragment.turned() } else { fragment })
+  prove is_permutation(fragments, old fragments)
+  prove is_in_order(scattered, fragments)
+  scattered
 }

@@ -2,9 +2,11 @@
 import codec
 import random
 import unicode
-import ./carving { carve, letters_of, scatter, shatter, text_of }
+import ./carving { carve, is_scattering, letters_of, scatter, shatter, text_of }
+import ./fragment { Fragment }
 import ./ogham { Letter }
 import ./puzzle { Puzzle }
+import ./stack { is_right }
 
 // A longer word would make a stone too tall to see.
 pub const longest_word = 8
@@ -36,6 +38,13 @@ pub fn from_code(code: Str) -> Gift? {
 
 // A gift always breaks in the same way, so that its carver and their friend see the same puzzle.
 pub fn Gift.puzzle(self) -> Puzzle {
+  claim result.answers == [text_of(@letters)] and result.clue == @clue
+
+  // Nobody is sent a stone that can't be restored.
+  claim any stack: List<Fragment> {
+    is_scattering(result.fragments, stack) and is_right(stack, result.answers)
+  }
+
   var rng = random.new(@code().bytes.sum(byte => Int(byte)))
   Puzzle {
     title: "Carved for You",
