@@ -1,5 +1,8 @@
+import random
 import ./board { fragments_of }
+import ./gift { Gift }
 import ./practice { stones }
+import ./puzzle { Puzzle }
 import ./stack { judge }
 
 fn follow(hint: Hint, edit board: Board) {
@@ -15,11 +18,8 @@ fn follow(hint: Hint, edit board: Board) {
   }
 }
 
-test "following the hints restores any stone from any muddle, in a hint for each fragment" (
-  choice: u8,
-  muddle: List<(u8, Bool)>,
-) {
-  puzzle = stones[choice % 12]
+// Each step of the muddle puts a piece somewhere in the stack, and may turn it.
+fn expect_hints_to_restore(puzzle: Puzzle, muddle: [(u8, Bool)]) {
   var board = Board(puzzle.fragments)
   for (pick, is_turned) in muddle {
     number = pick % 7 + 1
@@ -33,4 +33,29 @@ test "following the hints restores any stone from any muddle, in a hint for each
 
   expect judge(fragments_of(board.stack), puzzle.answers) == :accepted
   expect next_hint(board, puzzle.answers) is none
+}
+
+test "following the hints restores any stone from any muddle, in a hint for each fragment" (
+  choice: u8,
+  muddle: List<(u8, Bool)>,
+) {
+  expect_hints_to_restore(stones[choice % 12], muddle)
+}
+
+test "it restores any carved stone too" (gift: Gift, muddle: List<(u8, Bool)>) {
+  expect_hints_to_restore(gift.puzzle(), muddle)
+}
+
+// Their fragments look alike, or are the same upside down, so they can be raised in many ways.
+test "and those that are the most repetitive" {
+  word = each("aa", "mmm", "bhbh", "aaaaaaaa", "iiiiiiii", "rrrrrrrr", "nqnqnqnq", "singinging")
+  var rng = random.new(1)
+  for round in 0..40 {
+    muddle = List.filled_by(rng.below(20), _ => (u8(rng.below(49)), rng.below(2) == 0))
+    expect_hints_to_restore(Gift(word, "Clue {round}").puzzle(), muddle)
+  }
+}
+
+test "there's no hint for a stone that can't be restored" {
+  expect next_hint(Board(stones[0].fragments), ["MOON"]) is none
 }
