@@ -1,23 +1,7 @@
 import test_tabs { css, open_blank_tab, open_tab, wait }
-import ./player { hold_over, is_restored, loose, raise, reading, stacked, verdict }
+import ./player { hold_over, is_restored, loose, raise, reading, solutions, stacked, verdict }
 
 with test_tabs
-
-// These were worked out by hand from practice.stet.
-const solutions: List<(List<Int>, Text)> = [
-  ([2, 1, 3], "S U N"),
-  ([-3, 2, -1], "B O A T"),
-  ([-2, 4, 1, 3], "R A I N"),
-  ([-4, -1, 3, 2], "S E A L"),
-  ([-3, -1, -4, -2], "D E E R"),
-  ([3, 5, -1, -4], "S O NG"),
-  ([-2, -4, -6, 1, 5], "A L D E R"),
-  ([-5, -2, 4, -1, -3], "H E R O N"),
-  ([-3, -5, 1, 4], "B O A R"),
-  ([-5, 3, 6, -1, -4], "H A Z E L"),
-  ([-6, -4, -1, 7, 3], "S A L M O N"),
-  ([-6, -2, 5, -7, 1, 3, -4], "M E M O R I A L"),
-]
 
 test "all twelve stones can be restored, one after another" {
   set_time_limit(120s)

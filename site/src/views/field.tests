@@ -1,16 +1,9 @@
 // These measure the stone on the screen, and compare it with what the page says.
-import test_tabs { BoundingBox, BrowserTab, css, open_tab, wait }
+import test_tabs { BrowserTab, css, open_tab, wait }
+import ../onlooker { from_the_ground, middle, symbol_of }
 import ../player { raise }
 
 with test_tabs
-
-fn middle(box: BoundingBox) -> F64 { box.y + box.height / 2.0 }
-
-fn from_the_ground(tab: BrowserTab, selector: Str) -> List<BoundingBox> {
-  var boxes = tab.bounding_boxes(css(selector))
-  boxes.sort_with((a, b) => middle(a) > middle(b))
-  boxes
-}
 
 // Writes down the strokes that show, with a dot wherever there's more than a step between two.
 fn strokes_on_screen(tab: BrowserTab) -> Text {
@@ -21,12 +14,7 @@ fn strokes_on_screen(tab: BrowserTab) -> Text {
   var notation = ""
   for at, cut in cuts {
     if at > 0 and middle(cuts[at - 1]) - middle(cut) > 22.0 * unit { notation.push('.') }
-    notation.push(match (cut.x < edge - 20.0 * unit, cut.x + cut.width > edge + 20.0 * unit) {
-      (true, true) => '/'
-      (true, false) => '<'
-      (false, true) => '>'
-      (false, false) => 'o'
-    })
+    notation.add(symbol_of(cut, edge, unit))
   }
 
   notation
