@@ -38,6 +38,7 @@ pub fn from_code(code: Str) -> Gift? {
 
 // A gift always breaks in the same way, so that its carver and their friend see the same puzzle.
 pub fn Gift.puzzle(self) -> Puzzle {
+  claim never panics
   claim result.answers == [text_of(@letters)] and result.clue == @clue
 
   // Nobody is sent a stone that can't be restored.
