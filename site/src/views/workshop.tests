@@ -58,6 +58,13 @@ test "trying a gift closes the dialog, and doesn't count as a practice stone" {
   expect is_restored(tab) and tab.count(css("nav .restored")) == 0
 }
 
+test "the workshop counts NG as one letter, and the clue counts it as two" {
+  tab = carve_word("singinging", "La la la")
+  expect tab.texts(css(".preview text")) == ["S", "I", "NG", "I", "NG", "I", "NG"]
+  tab.click("Try it yourself")
+  expect tab.texts(css(".riddle")) == ["La la la 10 letters"]
+}
+
 test "each mistake is explained, and there's no link until it's mended" {
   (typed_word, typed_clue, message) = each(
     ("", "", "Type a word of 2 to 8 letters."),
