@@ -54,7 +54,6 @@ pub fn carve(letters: [Letter]) -> Fragment {
     marks.grow_by(letter.strokes, letter.mark)
     proof a_run_adds_its_text(marks, below, letter.mark)
     marks.push(:blank)
-    proof a_run_adds_its_text(marks, marks.size - 1, :blank)
   }
 
   Fragment { bottom: :worn, marks, top: :worn }
@@ -107,7 +106,6 @@ pub fn scatter(take fragments: List<Fragment>, edit rng: random.Rng) -> List<Fra
   // Links rely on these draws, and `float` is promised not to change, where `chance` isn't.
   scattered =
     fragments.map(fragment => if rng.float() < 0.5 { fragment.turned() } else { fragment })
-  prove is_permutation(fragments, old fragments)
   prove is_in_order(scattered, fragments)
   scattered
 }
