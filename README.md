@@ -30,39 +30,52 @@ The brief left these open:
 - The stone's two worn ends are bare, and fit nothing.
 - An accepted stack needn't use every fragment, or have a worn end at either end.
 - Each clue has a list of answers, and two of the stones have two.
-- NG is one letter, but N followed by G spells the same word. A clue counts English letters.
-- The alphabet is the original twenty letters, so a carved word can't have J, K, P, V, W, X or Y. It has 2 to 8 letters. A link hides its word from a glance, and no more.
+- NG is one letter, but N followed by G spells the same word. A clue counts English letters, so there NG is two.
+- The alphabet is the original twenty letters, so a carved word can't have J, K, P, V, W, X or Y. It has 2 to 8 ogham letters, and NG is one of those. So the workshop takes "strangers" and "singinging", whose clues say 9 and 10 letters.
+- A link always gives the same puzzle, so a change to how stones break must leave the links that have been sent alone. It hides its word from a glance, and no more.
+- A carved stone is shuffled and turned by chance, so a small one may arrive in order.
+- A practice stone counts as restored, for good, once a move leaves an accepted stack. Holding the last fragment in place isn't enough, and a carved stone never counts.
 
 ## What's proved
 
-These hold for every input. The claims are in site/src/rules.
+These hold for every input. The claims are in site/src/rules, and are about calls that return.
 
-- Every stroke is in exactly one group, the groups run from the bottom up, and each is a whole run of like strokes, wherever the joins fall.
-- A group is "?" exactly when it has more than five strokes. Otherwise it's the one letter that has that kind and number of strokes.
-- A stack is accepted exactly when all its joins fit, it has no six like strokes in a row, and its reading is one of the answers.
+- A stack's reading is exactly what its strokes spell, from bottom to top, wherever the joins fall. That's claimed against inscription.stet, which states the rule and the alphabet a second time.
+- Every stroke is in exactly one group, the groups run from the bottom up, and each is a whole run of like strokes.
+- A group is "?" exactly when it has more than five strokes. Otherwise it's the one letter that has that kind and number of strokes, and only then is that letter found on the stone.
+- A stack is accepted exactly when all its joins fit, it has no six like strokes in a row, and its reading is one of the answers. The count of joins that don't fit is exact.
 - Two fragments fit exactly when both ends are breaks with the same profile, and a join that fits still does upside down.
-- Turning a fragment reverses its marks and swaps their sides, and turning it twice changes nothing. A turned break has the rotated profile.
-- Moving a piece never loses, repeats or alters one, and turning one leaves the others alone.
-- The fragments of a carved stone, in the order they were broken off, fit and have all its marks.
+- Turning a fragment reverses its marks, swaps their sides, and swaps and rotates its ends. Turning it twice changes nothing.
+- A moved piece lands where it was put, and the others keep their order. No move loses, repeats or alters a piece. Turning one leaves the others alone, and turning the stone reverses the stack and turns each piece.
+- A word can be added to the progress only with an accepted stack that reads as it, and adding one forgets none. A stone is restored exactly when one of its answers is there, and the next stone is the first after it that's still broken, going round to the start.
+- A carved stone reads as its letters. Breaking and shuffling it never panics, and the fragments can always be turned and stacked so that they're accepted.
+
+The proofs stop at the page. Nothing proves that it hands these rules the right stack, answers or place, or that it draws what they return. Progress that's read back from the browser is taken on trust.
 
 ## What's only tested
 
-- That the alphabet is ogham's, and that joining up the fragments' marks and spelling out their groups gives the right text. Those are compared with a separate, slow reader.
-- That a moved piece lands where it was put.
-- That every answer to every practice stone can be raised, that a carved stone reads as its word and can be restored once it's shuffled, and that its link brings it back.
-- That following the hints restores a practice stone from any muddle.
-- All of the page: dragging, touch and keys, interrupted drags, undo, saved progress, the workshop, and the layout from 340 to 1920 pixels wide. One test measures the strokes on the screen, and reads the word from those.
+- That the page says what the stone shows. One test plays five stones at random, with buttons, keys, undo and redo. After each move it reads the strokes and the outlines from the screen, and checks them against a model of the moves. Then it checks the reading, the labels, the lit letters of the chart, the marks of bad joins, acceptance and progress against them.
+- The rest of the page: dragging and touch, interrupted drags, saved progress, the workshop, and the layout from 340 to 1920 pixels wide.
+- That every answer to every practice stone can be raised, and no two stones share one.
+- That following the hints restores a practice stone or a carved one from any muddle, in at most a hint for each fragment.
+- That a typed word becomes the right letters, that its link brings it back, that a link that's cut short is refused, and that no link causes a panic.
+- That links give the puzzles that they first gave, for some 400 that were recorded, and that shuffling can give every order and turning of three fragments.
 
-Nothing checks that a clue's list has every word that could answer it, or the Irish in the notes.
+## What's checked as it runs
+
+A fragment is bare at a worn end, and a gift has 2 to 8 letters. Those are limits on their types, so wherever one isn't proved, making a value that breaks it panics. The same goes for indexes and arithmetic.
+
+Nothing checks that a clue's list has every word that could answer it, or the Irish in the notes. The alphabet is written out in the code, in inscription.stet and in the tests, which agree, but none was compared with an outside source.
 
 ## The code
 
 | In site/src | What it has |
 |-|-|
-| rules/ | The alphabet, fragments, stacks, the board, hints, the practice stones and carving, with no page in them |
+| rules/ | The alphabet, fragments, stacks, the board, hints, progress, the practice stones and carving, with no page in them |
 | drawing/ | The geometry of a fragment, and the pictures of stone and landscape |
 | views/ | The parts of the page, each with its styles |
 | play.stet, journey.stet | The state of one attempt, and the progress through the stones |
 | wording.stet | The sentences that are built from that state |
+| player.tests, onlooker.tests | How the tests play, and how they read the stone from the screen |
 
 The page uses Stet's look, extra/sortable, extra/undo, icons, and the dialog, toasts, tooltips and shortcuts widgets. It leaves extra/data_table, since the alphabet chart is a fixed grid of pictures with nothing to sort or filter, and widgets/tabs, since each stone has an address and so is chosen by a link.
