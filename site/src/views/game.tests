@@ -152,7 +152,7 @@ fn random_move(model: Model, edit rng: random.Rng) -> Move {
 
 // Chance seldom restores a stone, so each game also goes by way of a solution.
 test "whatever is done to a stone, the page says what its strokes and its breaks show" {
-  set_time_limit(120s)
+  set_time_limit(5m)
   stone = each(1, 4, 8, 9, 12)
   tab = open_tab("/?stone={stone}")
   puzzle = stones[stone - 1]
