@@ -21,7 +21,14 @@ test "each of the twenty letters can be typed in either case, and each vowel wit
   expect letters_of(word) == Letter.all
 }
 
-test "no other letter of English can" {
+// Some keyboards and pasted text give an accent as a character of its own, which looks the same.
+test "an accent may follow its vowel" {
+  expect letters_of("Sea\u{301}n") == [:s, :e, :a, :n]
+  expect letters_of("a\u{301}o\u{301}u\u{301}E\u{301}I\u{301}") == [:a, :o, :u, :e, :i]
+  expect letters_of("n\u{301}a") fails NoSuchLetter { .. }
+}
+
+test "no other letter of English can be typed" {
   character = each('j', 'k', 'p', 'v', 'w', 'x', 'y')
   expect letters_of("a{Char(character)}") fails NoSuchLetter { character: Char(character) }
 }
