@@ -79,6 +79,17 @@ test "each mistake is explained, and there's no link until it's mended" {
   expect tab.texts(css(".flaw")) == [message] and not tab.is_visible("Copy link")
 }
 
+test "a pasted clue that's too long is kept whole, and the workshop says that it's too long" {
+  pasted =
+    "It sleeps all day by the fire, it hunts all night in the barn, and the one thing that it "
+      + "never does is bark."
+  tab = carve_word("cat", "")
+  tab.paste("Clue", pasted)
+  expect tab.value("Clue") == pasted
+  expect tab.texts(css(".flaw")) == ["A clue can have at most 100 characters."]
+  expect not tab.is_visible("Copy link")
+}
+
 test "closing the dialog keeps both the draft and the stone, and typing runs no shortcut" {
   tab = open_tab("/")
   tab.click("Put fragment 2 on top")
