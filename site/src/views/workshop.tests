@@ -1,4 +1,4 @@
-import test_tabs { BrowserTab, css, open_tab }
+import test_tabs { BrowserTab, css, open_blank_tab, open_tab }
 import ../player { is_restored, reading, stacked }
 
 with test_tabs
@@ -88,6 +88,26 @@ test "a pasted clue that's too long is kept whole, and the workshop says that it
   expect tab.value("Clue") == pasted
   expect tab.texts(css(".flaw")) == ["A clue can have at most 100 characters."]
   expect not tab.is_visible("Copy link")
+}
+
+// The browser counts some characters twice, and Stet counts bytes, so these have 1 to 4 bytes.
+test "the workshop never alters what's typed, and a link has all of the clue or isn't offered" {
+  set_time_limit(120s)
+  character = each("x", "é", "ᚁ", "😺")
+  tab = carve_word("", "")
+  friend = open_blank_tab(browser: "friend")
+  for count in [1, 8, 9, 50, 51, 100, 101, 1000] {
+    typed = character.repeat(count)
+    tab.type("Word", typed)
+    expect tab.value("Word") == typed
+
+    tab.type("Word", "cat")
+    tab.type("Clue", typed)
+    expect tab.value("Clue") == typed and tab.is_visible("Copy link") == (count <= 100)
+    if count > 100 { continue }
+    friend.visit("/?{tab.value("Link").cut('?').1 else ""}")
+    expect friend.texts(css(".riddle")) == ["{typed} 3 letters"]
+  }
 }
 
 test "closing the dialog keeps both the draft and the stone, and typing runs no shortcut" {
