@@ -6,7 +6,7 @@ import widgets/toasts
 import ../drawing/shapes
 import ../drawing/stone { FragmentPicture }
 import ../rules/carving { carve, letters_of }
-import ../rules/gift { Flaw, Gift, longest_clue, longest_word }
+import ../rules/gift { Flaw, Gift, longest_word }
 import ../rules/ogham { Letter }
 import ../wording { describe_flaw }
 import ./annotations { Annotations }
@@ -35,9 +35,7 @@ pub view Workshop(on.close) {
           "Word"
           <input autofocus autocomplete="off" spellcheck="false" value={edit @word}/>
         </label>
-        <label>
-          "Clue" <input autocomplete="off" maxlength={longest_clue} value={edit @clue}/>
-        </label>
+        <label>"Clue" <input autocomplete="off" value={edit @clue}/></label>
         match @draft {
           :flawed(flaw) => <p class="flaw" role="status">{describe_flaw(flaw)}</p>
           :ready(code) => <Sharing code={code} on.play={on.close()}/>
