@@ -52,6 +52,19 @@ test "the shortcuts work, even when nothing has the focus" {
   expect reading(tab) == "S"
 }
 
+test "the shortcuts work straight after choosing a stone, or reading about them" {
+  tab = open_tab("/")
+  tab.click("Stone 2")
+  tab.press("h")
+  expect hint(tab) == "Fragment 3 goes at the bottom, the other way up."
+
+  raise(tab, [1])
+  tab.click("How to play")
+  tab.click("Back to the stone")
+  tab.press("ctrl+z")
+  expect stacked(tab) == ""
+}
+
 test "undoing while a fragment is held leaves every fragment in one place" {
   tab = open_tab("/")
   raise(tab, [2, 1])
