@@ -65,6 +65,49 @@ test "the shortcuts work straight after choosing a stone, or reading about them"
   expect stacked(tab) == ""
 }
 
+test "every shortcut works wherever the Tab key can put the focus" {
+  set_time_limit(120s)
+  tab = open_tab(each("/?stone=1", "/?gift=Q0FUOkl0IHB1cnJzLgo"))
+  raise(tab, [2])
+  tab.focus("Stone 1")
+  var stops = 0
+  while not tab.is_focused("Hint") {
+    before = reading(tab)
+    tab.press("t")
+    turned = reading(tab)
+    expect turned != before
+    tab.press("ctrl+z")
+    expect reading(tab) == before
+    tab.press("ctrl+shift+z")
+    expect reading(tab) == turned
+    tab.press("h")
+    expect hint(tab) != ""
+    tab.press("tab")
+    stops += 1
+  }
+
+  // These are twelve stones, two dialogs, three controls for each fragment and three commands.
+  expect stops == 26
+}
+
+test "no shortcut reaches the stone from a dialog" {
+  (opener, heading) = each(("How to play", ".help h2"), ("Carve your own", ".workshop h2"))
+  tab = open_tab("/")
+  raise(tab, [2])
+  tab.click(opener)
+  tab.click(css(heading))
+  for key in ["t", "h", "ctrl+z"] { tab.press(key) }
+  tab.press("escape")
+  expect reading(tab) == "S" and hint(tab) == "" and tab.is_disabled("Redo")
+}
+
+test "a key that's pressed with no stone open does nothing to the next one" {
+  tab = open_tab("/?gift=Q0FUOkl0")
+  tab.press("h")
+  tab.click("Try a practice stone")
+  expect tab.is_visible("Three Pieces") and hint(tab) == ""
+}
+
 test "undoing while a fragment is held leaves every fragment in one place" {
   tab = open_tab("/")
   raise(tab, [2, 1])
