@@ -10,6 +10,7 @@ import ./rules/practice { stones }
 import ./views/game { Game }
 import ./views/help { Help }
 import ./views/picker { Picker }
+import ./views/toolbar { hear_key }
 import ./views/workshop { Workshop }
 
 const config = site.Config { base: "./" }
@@ -20,7 +21,7 @@ var is_reading_help = false
 live gift_code = router.query("gift")
 
 view Layout(children: view()) {
-  <div class="page dark">
+  <div class="page dark" on.keydown={hear_key(event)}>
     <header>
       <h1>"The Broken Ogham Stone"</h1>
       <Picker current={if @gift_code is none { journey.number } else { none }}/>

@@ -1,5 +1,4 @@
 // One stone, with everything that's needed to restore it.
-import widgets/shortcuts
 import ../drawing/landscape { Landscape }
 import ../play { play }
 import ../rules/progress { Restoration }
@@ -7,24 +6,13 @@ import ../rules/puzzle { Puzzle }
 import ./chart { Chart }
 import ./field { Field }
 import ./reading { Reading }
-import ./toolbar { Command, Toolbar, keyed_commands }
+import ./toolbar { Toolbar }
 
 // `children` say where to go next, and are shown once the stone is restored.
 pub view Game(puzzle: Puzzle, children: view(), on.restore: Restoration) {
   live game = play(puzzle, on.restore: on.restore(value))
-  var listener = shortcuts.Listener()
 
-  fn run(command: Command) {
-    match command {
-      :undo => @game.undo_move()
-      :redo => @game.redo_move()
-      :turn_stone => @game.turn_stone()
-      :start_over => @game.start_over()
-      :hint => @game.ask_for_hint()
-    }
-  }
-
-  <main on.keydown={if @listener.press(event, keyed_commands) is some(command) { run(command) }}>
+  <main>
     <section class="clue panel">
       <h2>{puzzle.title}</h2>
       <p class="riddle">
@@ -38,7 +26,7 @@ pub view Game(puzzle: Puzzle, children: view(), on.restore: Restoration) {
     </section>
     <div class="hillside">
       <Landscape is_sun_up={@game.is_restored}/>
-      <Field game={@game}><Toolbar game={@game} on.run={run(value)}/></Field>
+      <Field game={@game}><Toolbar game={@game}/></Field>
     </div>
     <div class="desk panel">
       <Reading game={@game} puzzle={puzzle}/>

@@ -25,7 +25,17 @@ fn icon_of(command: Command) -> icons.Drawing {
   }
 }
 
-pub view Toolbar(game: play, on.run: Command) {
+var listener = shortcuts.Listener()
+
+// The commands whose keys have been pressed, until the open game's toolbar runs them.
+var pressed: List<Command> = []
+
+// The page's outermost element calls this, since only it hears a key wherever the focus is.
+pub fn hear_key(key: KeyEvent) {
+  if @listener.press(key, keyed_commands) is some(command) { @pressed.push(command) }
+}
+
+pub view Toolbar(game: play) {
   fn is_possible(command: Command) -> Bool {
     match command {
       :undo => game.can_undo
@@ -36,9 +46,28 @@ pub view Toolbar(game: play, on.run: Command) {
     }
   }
 
+  fn run(command: Command) {
+    match command {
+      :undo => game.undo_move()
+      :redo => game.redo_move()
+      :turn_stone => game.turn_stone()
+      :start_over => game.start_over()
+      :hint => game.ask_for_hint()
+    }
+  }
+
+  task run_shortcuts {
+    // Keys that were pressed while no game was open weren't meant for this one.
+    @pressed.clear()
+    loop {
+      await until not @pressed.is_empty()
+      run(@pressed.remove(0))
+    }
+  }
+
   <div class="toolbar">
     for command in Command.all {
-      <button class="ghost" disabled={not is_possible(command)} on.click={on.run(command)}>
+      <button class="ghost" disabled={not is_possible(command)} on.click={run(command)}>
         <Icon name={icon_of(command)}/>
         {command.label}
       </button>
