@@ -156,6 +156,16 @@ test "the chart draws each letter's strokes on the proper side, and lights those
   expect tab.texts(css(".lit b")) == ["C", "U"]
 }
 
+// These are the names in Unicode's Ogham block, with their accents.
+test "the chart names each letter in Irish, with no need for a mouse" {
+  tab = open_tab("/")
+  names = "beith luis fearn sail nion uath dair tinne coll ceirt muin gort ngéadal straif ruis "
+    + "ailm onn úr eadhadh iodhadh"
+  for at, letter in "b l f s n h d t c q m g ng z r a o u e i".words().list() {
+    expect tab.has_text(css("[data-letter={letter}]"), names.words().list()[at])
+  }
+}
+
 test "the help's pictures show what its captions say" {
   tab = open_tab("/")
   tab.click("How to play")
