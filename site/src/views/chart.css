@@ -18,10 +18,11 @@ h2 { margin-bottom: 6px }
 
 .entry {
   --cut: var(--chalk);
-  display: flex;
+  display: grid;
+  grid-template-columns: 33px 1fr;
   align-items: center;
-  gap: 2px;
-  padding: 5px 0 5px 4px;
+  column-gap: 2px;
+  padding: 3px 0 3px 4px;
   border-radius: 7px;
   background: #ffffff0b;
   color: var(--cut);
@@ -31,6 +32,13 @@ h2 { margin-bottom: 6px }
 .lit { --cut: var(--gold); background: #f3cd7a26 }
 .entry :global(.cut) { transition: none }
 
-svg { flex: none; width: 33px; overflow: visible }
+svg { width: 100%; overflow: visible }
 .stem { stroke: var(--mist); stroke-opacity: 0.6; stroke-width: 2.5 }
-b { flex: 1; font: 600 1.05rem var(--font-heading); text-align: center }
+b { font: 600 1.05rem var(--font-heading); text-align: center }
+
+i {
+  grid-column: span 2;
+  color: var(--mist);
+  font: italic 0.75rem / 1 var(--font-heading);
+  text-align: center;
+}

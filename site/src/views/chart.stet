@@ -25,7 +25,7 @@ pub view Chart(groups: List<Group>) {
 }
 
 view ChartEntry(letter: Letter, is_lit: Bool) {
-  <div class="entry" class.lit={is_lit} data-letter={letter.name} data-tip={letter.irish_name}>
+  <div class="entry" class.lit={is_lit} data-letter={letter.name}>
     <svg
       viewBox="-44 -62 88 124"
       role="img"
@@ -37,5 +37,6 @@ view ChartEntry(letter: Letter, is_lit: Bool) {
       }
     </svg>
     <b>{letter.text}</b>
+    <i lang="ga">" {letter.irish_name}"</i>
   </div>
 }
