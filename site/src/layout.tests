@@ -1,11 +1,48 @@
 // These measure the page in windows of several sizes.
-import test_tabs { css, open_tab }
+import test_tabs { BoundingBox, css, open_tab, wait }
+import ./player { raise }
+import ./rules/gift { Gift }
 
 with test_tabs
+
+// These are on both sides of each width at which the layout changes.
+const windows = [
+  (320, 568), (340, 640), (390, 800), (699, 800), (700, 900), (1099, 700), (1100, 680),
+  (1920, 1080),
+]
 
 test "on a small phone, the chart's slanting letters line up with the others" {
   tab = open_tab("/")
   tab.resize(340, 640)
   (n, r) = (tab.bounding_box(css("[data-letter=n]")), tab.bounding_box(css("[data-letter=r]")))
   expect (r.x - n.x).abs() < 1.0 and (r.width - n.width).abs() < 1.0
+}
+
+fn is_within_sides(box: BoundingBox, outer: BoundingBox, margin: F64) -> Bool {
+  box.x >= outer.x + margin and box.x + box.width <= outer.x + outer.width - margin
+}
+
+test "at any width, all that's in a panel stays clear of its sides" {
+  set_time_limit(120s)
+  tab = open_tab("/?gift={Gift("nqrinqri", "W".repeat(100)).code()}")
+  raise(tab, [1, 2, 3, 4, 5, 6, 7])
+  wait(1s)
+  for (width, height) in windows {
+    tab.resize(width, height)
+    expect not tab.overflows_horizontally(css("html"))
+    for panel in [".clue", ".desk", ".chart"] {
+      outer = tab.bounding_box(css(panel))
+      expect tab.bounding_boxes(css("{panel} *")).all(box => is_within_sides(box, outer, 8.0))
+    }
+
+    entries = tab.bounding_boxes(css(".entry"))
+    for part in ["svg", "b", "i"] {
+      for at, box in tab.bounding_boxes(css(".entry > {part}")) {
+        expect is_within_sides(box, entries[at], -0.5)
+      }
+    }
+
+    // Squeezing a letter's picture until it can't be read is no way to make it fit.
+    expect tab.bounding_boxes(css(".entry > svg")).all(box => box.width >= 22.0)
+  }
 }
