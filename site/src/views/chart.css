@@ -2,7 +2,7 @@ h2 { margin-bottom: 6px }
 
 .family {
   display: grid;
-  grid-template-columns: 16px repeat(5, 1fr);
+  grid-template-columns: 16px repeat(5, minmax(0, 1fr));
   align-items: center;
   gap: 3px;
   margin-top: 3px;
@@ -19,10 +19,9 @@ h2 { margin-bottom: 6px }
 .entry {
   --cut: var(--chalk);
   display: grid;
-  grid-template-columns: 33px 1fr;
+  grid-template-columns: min(33px, 52%) minmax(0, 1fr);
   align-items: center;
-  column-gap: 2px;
-  padding: 3px 0 3px 4px;
+  padding: 3px 1px;
   border-radius: 7px;
   background: #ffffff0b;
   color: var(--cut);
@@ -34,7 +33,7 @@ h2 { margin-bottom: 6px }
 
 svg { width: 100%; overflow: visible }
 .stem { stroke: var(--mist); stroke-opacity: 0.6; stroke-width: 2.5 }
-b { font: 600 1.05rem var(--font-heading); text-align: center }
+b { font: 600 min(1.05rem, 4.2vw) var(--font-heading); text-align: center }
 
 i {
   grid-column: span 2;
