@@ -46,3 +46,13 @@ test "at any width, all that's in a panel stays clear of its sides" {
     expect tab.bounding_boxes(css(".entry > svg")).all(box => box.width >= 22.0)
   }
 }
+
+test "on a phone, a hint doesn't hide the top of a tall stone" {
+  tab = open_tab("/?gift={Gift("nqrinqri", "A clue").code()}")
+  tab.resize(390, 800)
+  raise(tab, [1, 2, 3, 4, 5, 6, 7])
+  tab.click("Hint")
+  wait(1s)
+  hint = tab.bounding_box(css(".hint p"))
+  expect tab.bounding_boxes(css(".stone .cut")).count(cut => cut.overlaps(hint)) == 0
+}
