@@ -56,3 +56,26 @@ test "on a phone, a hint doesn't hide the top of a tall stone" {
   hint = tab.bounding_box(css(".hint p"))
   expect tab.bounding_boxes(css(".stone .cut")).count(cut => cut.overlaps(hint)) == 0
 }
+
+// These are the tallest stones, stacked so that bad joins hold them up. The first gets the longest
+// hint that there is.
+test "at any size, nothing lies over a stroke, a label or a fragment's buttons" {
+  set_time_limit(120s)
+  (query, moves) = each(
+    ("stone=12", [-6, 2, 1, 4, 3, 5, 7]),
+    ("stone=11", [1, 2, 3, 4, 5, 6, 7]),
+    ("gift={Gift("nqrinqri", "A clue").code()}", [1, 2, 3, 4, 5, 6, 7]),
+  )
+
+  tab = open_tab("/?{query}")
+  raise(tab, moves)
+  tab.click("Hint")
+  for (width, height) in windows {
+    tab.resize(width, height)
+    wait(1s)
+    others = tab.bounding_boxes(css("header, .panel, .toolbar, .hint p"))
+    for box in tab.bounding_boxes(css(".stone :is(.cut, .bracket text, .buttons)")) {
+      expect others.filter(other => other.overlaps(box)) == []
+    }
+  }
+}
