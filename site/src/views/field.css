@@ -4,6 +4,9 @@
   --button: 32px;
   --button-gap: 6px;
   --largest-unit: min(1.45px, (100cqw - 280px) / 370);
+
+  /* The height that the stone leaves free, so that a hint hides none of it. */
+  --spare-height: 50px;
   container-type: inline-size;
   display: grid;
   grid-template-columns: auto minmax(0, 1fr);
@@ -19,7 +22,7 @@
 }
 
 .stone {
-  --unit: min(var(--largest-unit), (var(--field-height) - var(--ground) - 50px) / var(--tallest));
+  --unit: min(var(--largest-unit), (var(--field-height) - var(--ground) - var(--spare-height)) / var(--tallest));
   display: flex;
   grid-area: 1 / 2;
   padding-bottom: var(--ground);
@@ -183,6 +186,9 @@ section :global(.lifted) :is(.buttons, .annotations) { display: none }
     --button-gap: 2px;
     --largest-unit: calc((100vw - 182px) / 360);
     --ground: 16px;
+
+    /* Here a hint may take three lines, and the tools have a row of their own. */
+    --spare-height: calc(84px + 56px);
     grid-template-rows: 1fr auto;
   }
 
