@@ -1,6 +1,8 @@
 // What a person has made is still there when they come back to it.
-import test_tabs { open_tab }
+import random
+import test_tabs { BrowserTab, css, open_tab }
 import ./player { loose, raise, reading, stacked }
+import ./rules/gift { Gift }
 
 with test_tabs
 
@@ -23,4 +25,62 @@ test "a word and a clue in the workshop outlast a reload" {
   tab.click("Carve your own")
   expect tab.value("Word") == "Niamh"
     and tab.value("Clue") == "She rode a white horse over the sea."
+}
+
+// Which fragments are where and which way up, and what the page says about them.
+fn look_at(tab: BrowserTab) -> List<Text> {
+  [stacked(tab), loose(tab)] + tab.texts(css(".piece > .sr-only, .letters li, .verdict"))
+}
+
+fn make_any_move(tab: BrowserTab, edit rng: random.Rng) {
+  number = 1 + rng.below(tab.count(css(".number")))
+  match rng.below(8) {
+    0 | 1 => tab.click(css("#send-{number}"))
+    2 | 3 => tab.click("Turn fragment {number} over")
+    4 | 5 => {
+      tab.press_in("Move fragment {number}", "space")
+      tab.press(["up", "down", "right"][rng.below(3)])
+      tab.press("space")
+    }
+    else => tab.press(["t", "ctrl+z", "ctrl+shift+z"][rng.below(3)])
+  }
+}
+
+// The carved stones have the word of a practice stone and of each other, but different fragments.
+test "whatever was done and however it was left, each stone and the workshop are as they were" {
+  set_time_limit(3m)
+  addresses = ["/?stone=1", "/?stone=9"]
+    + ["It shines.", "It sets."].map(clue => "/?gift={Gift("sun", clue).code()}")
+  var rng = random.new(each(1, 2)), tab = open_tab("/")
+  var left_as = addresses.map(address => look_at(open_tab(address, browser: "newcomer")))
+  var draft = ""
+  for round in 0..12 {
+    at = rng.below(addresses.size)
+    tab.visit(addresses[at])
+    expect look_at(tab) == left_as[at]
+    for _ in 0..4 { make_any_move(tab, edit rng) }
+    if round == 8 and tab.is_enabled("Start over") { tab.click("Start over") }
+    left_as[at] = look_at(tab)
+
+    tab.click("Carve your own")
+    expect tab.value("Word") == draft and tab.value("Clue") == draft.upper_ascii()
+    draft.push("ak "[rng.below(3)])
+    tab.type("Word", draft)
+    tab.type("Clue", draft.upper_ascii())
+    tab.press("escape")
+
+    match round % 3 {
+      0 => tab.reload()
+      1 => {
+        tab.click("Stone 12")
+        tab.back()
+      }
+      else => {
+        tab.close()
+        tab = open_tab(addresses[at])
+      }
+    }
+
+    expect look_at(tab) == left_as[at]
+  }
 }
