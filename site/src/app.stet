@@ -57,7 +57,7 @@ view PracticeStone(number: Int) {
   live unfound = @puzzle.answers.size - journey.progress.count_found(@puzzle)
 
   <title>"{@puzzle.title} · The Broken Ogham Stone"</title>
-  <Game puzzle={@puzzle} on.restore={journey.record(value)}>
+  <Game puzzle={@puzzle} name="stone/{number}" on.restore={journey.record(value)}>
     if journey.progress.next_broken(stones, number) is some(next) {
       <a class="button primary" href="?stone={next}">"Next stone"</a>
     } else {
@@ -72,7 +72,7 @@ view GiftStone(code: Text) {
 
   <title>"A stone for you · The Broken Ogham Stone"</title>
   if @puzzle is some(puzzle) {
-    <Game puzzle={puzzle} on.restore={}>
+    <Game puzzle={puzzle} name="gift/{code}" on.restore={}>
       <button class="primary" on.click={@is_carving = true}>"Carve one back"</button>
     </Game>
   } else {

@@ -33,7 +33,7 @@ test "a stone can be chosen out of order, and Back returns from it" {
   raise(tab, solutions[11].0)
   expect tab.attribute("Next stone", "href") == "?stone=1"
   tab.back()
-  expect tab.is_visible("Three Pieces") and loose(tab) == "1 2 3"
+  expect tab.is_visible("Three Pieces") and stacked(tab) == "2" and loose(tab) == "1 3"
 }
 
 test "an address that names no stone opens the first" {

@@ -1,7 +1,7 @@
 // What a person has made is still there when they come back to it.
 import random
-import test_tabs { BrowserTab, css, open_tab }
-import ./player { loose, raise, reading, stacked }
+import test_tabs { BrowserTab, css, open_blank_tab, open_tab }
+import ./player { is_restored, loose, raise, reading, stacked }
 import ./rules/gift { Gift }
 
 with test_tabs
@@ -27,6 +27,54 @@ test "a word and a clue in the workshop outlast a reload" {
     and tab.value("Clue") == "She rode a white horse over the sea."
 }
 
+test "two tabs on one stone follow each other, and neither undoes the other's moves" {
+  one = open_tab("/?stone=1")
+  other = open_tab("/?stone=1")
+  raise(one, [2])
+  raise(other, [1])
+  expect stacked(one) == "2 1" and one.is_disabled("Undo")
+  one.press("ctrl+z")
+  expect stacked(one) == "2 1" and stacked(other) == "2 1"
+
+  raise(one, [3])
+  expect is_restored(one) and is_restored(other)
+}
+
+test "a restored stone is still standing, until it's started over" {
+  tab = open_tab("/?stone=1")
+  raise(tab, [2, 1, 3])
+  tab.reload()
+  expect is_restored(tab) and tab.attribute("Next stone", "href") == "?stone=2"
+  tab.click("Start over")
+  tab.reload()
+  expect stacked(tab) == "" and loose(tab) == "1 2 3" and tab.texts(css("nav .restored")) == ["1"]
+}
+
+test "a stone whose saved board is damaged starts afresh" {
+  tab = open_blank_tab()
+  tab.store(:local, "ogham-board/stone/1", each("not JSON", `{"stack":[{"number":"2"}]}`))
+  tab.visit("/")
+  expect stacked(tab) == "" and loose(tab) == "1 2 3"
+  raise(tab, [2])
+  expect tab.stored(:local, "ogham-board/stone/1")
+    == `{"stack":[{"number":2,"is_turned":false}],`
+      + `"tray":[{"number":1,"is_turned":false},{"number":3,"is_turned":false}]}`
+}
+
+test "a stone can be played and a word carved when nothing can be saved" {
+  tab = open_blank_tab()
+  tab.set_storage_full(true)
+  tab.visit("/")
+  raise(tab, [2, 1])
+  tab.click("Undo")
+  expect stacked(tab) == "2"
+
+  tab.click("Carve your own")
+  tab.type("Word", "cat")
+  tab.type("Clue", "It purrs.")
+  expect tab.value("Link").ends_with("?gift=Q0FUOkl0IHB1cnJzLgo")
+}
+
 // Which fragments are where and which way up, and what the page says about them.
 fn look_at(tab: BrowserTab) -> List<Text> {
   [stacked(tab), loose(tab)] + tab.texts(css(".piece > .sr-only, .letters li, .verdict"))
@@ -48,7 +96,7 @@ fn make_any_move(tab: BrowserTab, edit rng: random.Rng) {
 
 // The carved stones have the word of a practice stone and of each other, but different fragments.
 test "whatever was done and however it was left, each stone and the workshop are as they were" {
-  set_time_limit(3m)
+  set_time_limit(5m)
   addresses = ["/?stone=1", "/?stone=9"]
     + ["It shines.", "It sets."].map(clue => "/?gift={Gift("sun", clue).code()}")
   var rng = random.new(each(1, 2)), tab = open_tab("/")

@@ -1,6 +1,8 @@
 // The state of one attempt at one stone.
 import extra/sortable
 import extra/undo
+import storage
+import ./rules/arrangement { Arrangement }
 import ./rules/board { Board, Piece, Place, fragments_of }
 import ./rules/hints { Hint, next_hint }
 import ./rules/progress { Restoration }
@@ -14,9 +16,11 @@ pub const stack_list = 1
 // What the last move turned over, which is drawn spinning into place.
 pub type Turned = nothing | piece(Int) | stack
 
-// `on.restore` is called whenever a move leaves a stack that's accepted.
-pub helper play(puzzle: Puzzle, on.restore: Restoration) {
-  pub var board = Board(puzzle.fragments)
+// The board is saved in the browser under `name`, which no other stone may have. `on.restore` is
+// called whenever a move leaves a stack that's accepted.
+pub helper play(puzzle: Puzzle, name: Str, on.restore: Restoration) {
+  live saved = storage.slot("ogham-board/{name}", Arrangement(), on.outside_change: follow_other_tab())
+  pub var board = @saved.value.board(puzzle.fragments)
   var history = undo.History<Board>.new()
   pub var just_turned = Turned.nothing
   pub var hint: Hint? = none
@@ -79,8 +83,17 @@ pub helper play(puzzle: Puzzle, on.restore: Restoration) {
 
   pub fn ask_for_hint() { @hint = next_hint(@board, puzzle.answers) }
 
-  // Every change to the board ends here.
+  // The history is cleared, or Undo would erase the other tab's moves.
+  fn follow_other_tab() {
+    @board = @saved.value.board(puzzle.fragments)
+    @history.clear()
+    @just_turned = :nothing
+    update_hint()
+  }
+
+  // Every move ends here.
   fn settle(turned: Turned) {
+    @saved.set(Arrangement.of(@board, puzzle.fragments))
     @just_turned = turned
     update_hint()
     restoration = Restoration.of(fragments_of(@board.stack), puzzle.answers) else return

@@ -8,9 +8,10 @@ import ./field { Field }
 import ./reading { Reading }
 import ./toolbar { Toolbar }
 
-// `children` say where to go next, and are shown once the stone is restored.
-pub view Game(puzzle: Puzzle, children: view(), on.restore: Restoration) {
-  live game = play(puzzle, on.restore: on.restore(value))
+// The board is saved under `name`. `children` say where to go next, and are shown once the stone is
+// restored.
+pub view Game(puzzle: Puzzle, name: Str, children: view(), on.restore: Restoration) {
+  live game = play(puzzle, name, on.restore: on.restore(value))
 
   <main>
     <section class="clue panel">
