@@ -1,6 +1,8 @@
 // The dialog in which a player carves a stone of their own.
 import browser
 import icons { Icon }
+import json { Json }
+import storage
 import widgets/dialog
 import widgets/toasts
 import ../drawing/shapes
@@ -11,9 +13,13 @@ import ../rules/ogham { Letter }
 import ../wording { describe_flaw }
 import ./annotations { Annotations }
 
-// These outlast the dialog, so that closing it by mistake loses nothing.
-var word = ""
-var clue = ""
+data Typed { word: Text = "", clue: Text = "" }
+Typed is Json
+
+// This is saved in the browser, so that closing the dialog or the page loses nothing.
+live saved = storage.slot("ogham-workshop", Typed {})
+live word = @saved.value.word
+live clue = @saved.value.clue
 
 type Draft = ready(code: Text) | flawed(Flaw)
 
@@ -33,9 +39,22 @@ pub view Workshop(on.close) {
         <p>"Carve a word or a name. We'll break the stone, and give you a link to send."</p>
         <label>
           "Word"
-          <input autofocus autocomplete="off" spellcheck="false" value={edit @word}/>
+          <input
+            autofocus
+            autocomplete="off"
+            spellcheck="false"
+            value={@word}
+            on.input={@saved.change(it => it.word = copy value)}
+          />
         </label>
-        <label>"Clue" <input autocomplete="off" value={edit @clue}/></label>
+        <label>
+          "Clue"
+          <input
+            autocomplete="off"
+            value={@clue}
+            on.input={@saved.change(it => it.clue = copy value)}
+          />
+        </label>
         match @draft {
           :flawed(flaw) => <p class="flaw" role="status">{describe_flaw(flaw)}</p>
           :ready(code) => <Sharing code={code} on.play={on.close()}/>
