@@ -11,11 +11,21 @@ There are twelve practice stones, whose inscriptions are made up and spell Engli
 
 It's written in Stet, whose pages are experimental. It has only been tried in Chromium.
 
+## Questions for the owner
+
+The brief doesn't settle these. Each says what the page does today.
+
+- **Should a carved stone be able to arrive solved but for the stacking?** About one two-letter stone in four lies in the tray in order and the right way up, read from one end or the other. For CAT it's one in twenty. Shuffling again would change the puzzles of links that have been sent, unless new links had a new form.
+- **Should a link notice that it's been altered?** One that's cut short is refused, but one with a wrong character may give another word under the same clue. A checksum would need a new form of link too.
+- **Should a clue count NG as one letter?** It counts English letters, so SONG says "4 letters" and reads as three. The workshop counts ogham letters, so it refuses the name Ng as too short.
+- **Should strokes merge across a join that doesn't fit?** They do, even where the stone shows a gap. Such a stack is never accepted. The alternative is for a bad join to end a letter.
+- **Should the slanting strokes lean the other way?** Here they rise to the right. In DejaVu Sans's ogham, stood upright, they fall to the right. No reading depends on it, but the breaks follow the same slope and would have to be redrawn.
+
 ## How to play
 
 Drag a fragment onto the stone, or tap it and then its new place, or use the buttons beside it. With a keyboard, Space picks one up, the arrows move it and Space puts it down. The reading follows as you go, even before you let go. Under the stone are Undo, Redo, Turn the stone, Start over and Hint.
 
-The browser remembers which words you've found. It doesn't keep a half-built stack when you reload or change stones.
+The browser remembers which words you've found, how you left each stone, and what you last typed in the workshop. So a restored stone stays standing until you start it over, and the next person to use that browser can see it and your word. Two tabs on one stone follow each other. Undo goes back only as far as when you opened the stone, or another tab last changed it.
 
 ## The rules
 
@@ -32,8 +42,8 @@ The brief left these open:
 - Each clue has a list of answers, and two of the stones have two.
 - NG is one letter, but N followed by G spells the same word. A clue counts English letters, so there NG is two.
 - The alphabet is the original twenty letters, so a carved word can't have J, K, P, V, W, X or Y. It has 2 to 8 ogham letters, and NG is one of those. So the workshop takes "strangers" and "singinging", whose clues say 9 and 10 letters.
+- A carved stone's clue has at most 100 characters. A longer one is kept in its field, and gets no link.
 - A link always gives the same puzzle, so a change to how stones break must leave the links that have been sent alone. It hides its word from a glance, and no more.
-- A carved stone is shuffled and turned by chance, so a small one may arrive in order.
 - A practice stone counts as restored, for good, once a move leaves an accepted stack. Holding the last fragment in place isn't enough, and a carved stone never counts.
 
 ## What's proved
@@ -48,14 +58,18 @@ These hold for every input. The claims are in site/src/rules, and are about call
 - Turning a fragment reverses its marks, swaps their sides, and swaps and rotates its ends. Turning it twice changes nothing.
 - A moved piece lands where it was put, and the others keep their order. No move loses, repeats or alters a piece. Turning one leaves the others alone, and turning the stone reverses the stack and turns each piece.
 - A word can be added to the progress only with an accepted stack that reads as it, and adding one forgets none. A stone is restored exactly when one of its answers is there, and the next stone is the first after it that's still broken, going round to the start.
-- A carved stone reads as its letters. Breaking and shuffling it never panics, and the fragments can always be turned and stacked so that they're accepted.
+- A carved stone reads as its letters. Breaking and shuffling it never panics, and the fragments can always be turned and stacked so that they're accepted. That it's really broken and shuffled is only tested.
+- Whatever the browser has saved for a stone, the board that's made from it has each of that stone's fragments once, and no other. That they lie as they were left is only tested.
 
 The proofs stop at the page. Nothing proves that it hands these rules the right stack, answers or place, or that it draws what they return. Progress that's read back from the browser is taken on trust.
 
 ## What's only tested
 
 - That the page says what the stone shows. One test plays five stones at random, with buttons, keys, undo and redo. After each move it reads the strokes and the outlines from the screen, and checks them against a model of the moves. Then it checks the reading, the labels, the lit letters of the chart, the marks of bad joins, acceptance and progress against them.
-- The rest of the page: dragging and touch, interrupted drags, saved progress, the workshop, and the layout from 340 to 1920 pixels wide.
+- That each stone and the workshop are as they were left, after a link, a reload or a closed tab, and that the workshop never alters what's typed.
+- That the shortcuts work wherever the focus is, except in a dialog, and that no tooltip needs a mouse.
+- That from 320 to 1920 pixels wide, nothing lies over the stone's strokes or spills out of the clue, the reading or the chart.
+- The rest of the page: dragging and touch, interrupted drags, saved progress and the workshop.
 - That every answer to every practice stone can be raised, and no two stones share one.
 - That following the hints restores a practice stone or a carved one from any muddle, in at most a hint for each fragment.
 - That a typed word becomes the right letters, that its link brings it back, that a link that's cut short is refused, and that no link causes a panic.
@@ -65,17 +79,20 @@ The proofs stop at the page. Nothing proves that it hands these rules the right 
 
 A fragment is bare at a worn end, and a gift has 2 to 8 letters. Those are limits on their types, so wherever one isn't proved, making a value that breaks it panics. The same goes for indexes and arithmetic.
 
-Nothing checks that a clue's list has every word that could answer it, or the Irish in the notes. The alphabet is written out in the code, in inscription.stet and in the tests, which agree, but none was compared with an outside source.
+## What's been checked only by hand
+
+Every reading that a practice stone's fragments can give with their breaks fitting was listed, and none of the right length answers its clue but those that are accepted. Do that again if a stone changes. The letters' order, names, sides and counts agree with Unicode's Ogham block. The Irish words in the notes haven't been compared with a dictionary.
 
 ## The code
 
 | In site/src | What it has |
 |-|-|
-| rules/ | The alphabet, fragments, stacks, the board, hints, progress, the practice stones and carving, with no page in them |
+| rules/ | The alphabet, fragments, stacks, the board and its saved form, hints, progress, the practice stones and carving, with no page in them |
 | drawing/ | The geometry of a fragment, and the pictures of stone and landscape |
 | views/ | The parts of the page, each with its styles |
-| play.stet, journey.stet | The state of one attempt, and the progress through the stones |
+| play.stet, journey.stet | The state of one stone, and the progress through the stones |
 | wording.stet | The sentences that are built from that state |
+| keeping.tests, layout.tests | Tests of the whole page: that nothing is lost, and that all of it fits the window |
 | player.tests, onlooker.tests | How the tests play, and how they read the stone from the screen |
 
 The page uses Stet's look, extra/sortable, extra/undo, icons, and the dialog, toasts, tooltips and shortcuts widgets. It leaves extra/data_table, since the alphabet chart is a fixed grid of pictures with nothing to sort or filter, and widgets/tabs, since each stone has an address and so is chosen by a link.

@@ -1,7 +1,7 @@
-// The state of one attempt at one stone.
+// The state of one stone, and the moves that change it.
+import storage
 import extra/sortable
 import extra/undo
-import storage
 import ./rules/arrangement { Arrangement }
 import ./rules/board { Board, Piece, Place, fragments_of }
 import ./rules/hints { Hint, next_hint }
@@ -19,7 +19,9 @@ pub type Turned = nothing | piece(Int) | stack
 // The board is saved in the browser under `name`, which no other stone may have. `on.restore` is
 // called whenever a move leaves a stack that's accepted.
 pub helper play(puzzle: Puzzle, name: Str, on.restore: Restoration) {
-  live saved = storage.slot("ogham-board/{name}", Arrangement(), on.outside_change: follow_other_tab())
+  live saved =
+    storage.slot("ogham-board/{name}", Arrangement(), on.outside_change: follow_other_tab())
+
   pub var board = @saved.value.board(puzzle.fragments)
   var history = undo.History<Board>.new()
   pub var just_turned = Turned.nothing
