@@ -2,7 +2,7 @@
 
 A puzzle in a web page. An ogham stone lies in fragments, and you stack them and turn them over until their breaks fit and their strokes answer a clue. A break can split a letter, and a fragment says something else upside down.
 
-There are twelve practice stones, whose inscriptions are made up and spell English words. You can also carve a word of your own, and send it to a friend as a link.
+There are twelve practice stones, whose inscriptions are made up and spell English words. After those there's a quarry of 1,500 more, in three grades. You can also carve a word of your own, and send it to a friend as a link.
 
     stet run --watch    # serves it at http://127.0.0.1:8080
     stet test
@@ -10,16 +10,6 @@ There are twelve practice stones, whose inscriptions are made up and spell Engli
     stet release        # writes the site to site/dist, which works in any folder
 
 It's written in Stet, whose pages are experimental. It has only been tried in Chromium.
-
-## Questions for the owner
-
-The brief doesn't settle these. Each says what the page does today.
-
-- **Should a carved stone be able to arrive solved but for the stacking?** About one two-letter stone in four lies in the tray in order and the right way up, read from one end or the other. For CAT it's one in twenty. Shuffling again would change the puzzles of links that have been sent, unless new links had a new form.
-- **Should a link notice that it's been altered?** One that's cut short is refused, but one with a wrong character may give another word under the same clue. A checksum would need a new form of link too.
-- **Should a clue count NG as one letter?** It counts English letters, so SONG says "4 letters" and reads as three. The workshop counts ogham letters, so it refuses the name Ng as too short.
-- **Should strokes merge across a join that doesn't fit?** They do, even where the stone shows a gap. Such a stack is never accepted. The alternative is for a bad join to end a letter.
-- **Should the slanting strokes lean the other way?** Here they rise to the right. In DejaVu Sans's ogham, stood upright, they fall to the right. No reading depends on it, but the breaks follow the same slope and would have to be redrawn.
 
 ## How to play
 
@@ -34,17 +24,45 @@ The browser remembers which words you've found, how you left each stone, and wha
 - A group of more than five is shown as "?", and is never split.
 - Any stack whose breaks fit and whose reading answers the clue is accepted.
 
-The brief left these open:
+The brief left these open, and they're now settled:
 
-- A stack is read whether or not its breaks fit, so strokes merge across a bad join too.
+- A stack is read whether or not its breaks fit, so strokes merge across a bad join too, even where the stone shows a gap.
+- The slanting strokes rise to the right, as the breaks do.
 - The stone's two worn ends are bare, and fit nothing.
 - An accepted stack needn't use every fragment, or have a worn end at either end.
 - Each clue has a list of answers, and two of the stones have two.
-- NG is one letter, but N followed by G spells the same word. A clue counts English letters, so there NG is two.
-- The alphabet is the original twenty letters, so a carved word can't have J, K, P, V, W, X or Y. It has 2 to 8 ogham letters, and NG is one of those. So the workshop takes "strangers" and "singinging", whose clues say 9 and 10 letters.
+- NG is one letter, but N followed by G spells the same word. A clue counts English letters, so there NG is two: SONG says "4 letters" and reads as three.
+- The alphabet is the original twenty letters, so a carved word can't have J, K, P, V, W, X or Y. It has 2 to 8 ogham letters, and NG is one of those. So the workshop takes "strangers" and "singinging", whose clues say 9 and 10 letters, and refuses the name Ng as too short.
 - A carved stone's clue has at most 100 characters. A longer one is kept in its field, and gets no link.
 - A link always gives the same puzzle, so a change to how stones break must leave the links that have been sent alone. It hides its word from a glance, and no more.
+- A link has no checksum. One that's cut short is refused, but one with a wrong character may give another word under the same clue.
+- A carved stone is shuffled once, so it may arrive in order and the right way up.
 - A practice stone counts as restored, for good, once a move leaves an accepted stack. Holding the last fragment in place isn't enough, and a carved stone never counts.
+
+### The quarry
+
+There are three grades, each with stones numbered 1 to 500.
+
+| Grade | Letters, as a clue counts them | Fragments | Strays among those |
+|-|-|-|-|
+| easy | 3 or 4 | 3 or 4 | none |
+| middling | 5 or 6 | 5 or 6 | none |
+| hard | 7 or 8 | 7 | 1 or 2 |
+
+- Each grade has 50 words, each with a clue of its own that doesn't contain it. Any 50 stones in a row have different words, and a word that comes round again is broken in other places.
+- In every accepted stack, a letter is split across a join, and some fragments, but not all, are turned over from how they arrived.
+- On middling and hard stones, some fitting stack runs from worn end to worn end, and is accepted neither way up.
+- On a hard stone, some fitting stack shows "?". A stray is in no accepted stack, each of its breaks fits a fragment that belongs, and its strokes look like any other's. The page says that there are strays, but not which.
+- `?quarry=hard-37` opens that stone. Any other value, such as `hard-037` or an empty one, says that there's no such stone. A gift in the address outranks a quarry stone, which outranks a practice stone.
+- **An address always gives the same clue and the same fragments, lying the same way,** for every player and in every later version.
+- A quarry stone counts as restored, for good, once a move leaves an accepted stack. **That marks no other stone,** and no practice or carved stone marks it.
+- It counts as unaided if no hint was shown on it before then. **Undo, Start over, a reload or a second tab can't wipe out a hint,** and a later hint can't take "unaided" away.
+- The quarry is reached from every stone, and offered when all twelve practice stones are standing. For each grade it shows how many stones are restored and how many of those unaided, and opens the lowest that's still broken. "Next stone" opens the grade's next broken one, going round to the start. Both say so when a grade is finished.
+
+### On a phone
+
+- At 390 by 700, on every kind of stone, the reading, its verdict and the buttons under the stone stay in view, and the chart is one tap away.
+- The labels beside the stone never touch each other.
 
 ## What's proved
 
