@@ -43,7 +43,7 @@ fn End.turned(self) -> End {
 pub data Fragment { bottom: End, marks: List<Mark>, top: End }
   where (bottom != :worn or marks.first() == :blank) and (top != :worn or marks.last() == :blank)
 
-table turned_mark(mark: Mark) -> Mark {
+pub table turned_mark(mark: Mark) -> Mark {
   :right  => :left
   :left   => :right
   :across => :across

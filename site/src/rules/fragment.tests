@@ -13,3 +13,13 @@ test "a break fits only its own shape" {
   expect not notations_fit("hill >. worn", "worn .> hill")
   expect not notations_fit("hill >. worn", "hill >. worn")
 }
+
+fn end_name(end: End) -> Text {
+  if end is :broken(shape) { shape.name } else { "worn" }
+}
+
+// Writes a fragment as `parse_fragment` reads it.
+pub fn notation(fragment: Fragment) -> Text {
+  marks = fragment.marks.map(mark => "{Char(".></o"[Int(mark)])}").join("")
+  "{end_name(fragment.bottom)} {marks} {end_name(fragment.top)}"
+}

@@ -1,6 +1,6 @@
 import sha256
 import ./board { Board }
-import ./fragment { End, Fragment }
+import ./fragment { notation }
 import ./solver
 import ./stack { reading_of }
 
@@ -56,15 +56,6 @@ test "a link that's cut short is refused" {
 test "no link causes a panic" (code: Text, content: Text) {
   _ = from_code(code)?.puzzle()
   _ = from_code(codec.base64_url(content))?.puzzle()
-}
-
-fn end_name(end: End) -> Text {
-  if end is :broken(shape) { shape.name } else { "worn" }
-}
-
-fn notation(fragment: Fragment) -> Text {
-  marks = fragment.marks.map(mark => "{Char(".></o"[Int(mark)])}").join("")
-  "{end_name(fragment.bottom)} {marks} {end_name(fragment.top)}"
 }
 
 // These links and their puzzles were recorded from the page as it first shipped. People may have

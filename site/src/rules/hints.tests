@@ -1,8 +1,10 @@
 import random
 import ./board { fragments_of }
 import ./gift { Gift }
+import ./grades { Address, Grade }
 import ./practice { stones }
 import ./puzzle { Puzzle }
+import ./quarry { puzzle_at }
 import ./stack { judge }
 
 fn follow(hint: Hint, edit board: Board) {
@@ -53,6 +55,21 @@ test "and those that are the most repetitive" {
   for round in 0..40 {
     muddle = List.filled_by(rng.below(20), _ => (u8(rng.below(49)), rng.below(2) == 0))
     expect_hints_to_restore(Gift(word, "Clue {round}").puzzle(), muddle)
+  }
+}
+
+test "it restores any quarry stone" (address: Address, muddle: List<(u8, Bool)>) {
+  expect_hints_to_restore(puzzle_at(address), muddle)
+}
+
+test "and every one of them, with all its fragments stacked" {
+  set_time_limit(120s)
+  var rng = random.new(1)
+  for grade in Grade.all {
+    for number in 1..=500 {
+      muddle = List.filled_by(7, at => (u8(at + 7 * rng.below(7)), rng.below(2) == 0))
+      expect_hints_to_restore(puzzle_at(Address { grade, number }), muddle)
+    }
   }
 }
 

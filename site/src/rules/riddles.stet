@@ -18,7 +18,7 @@ const easy: List<Riddle> = [
   Riddle { word: "FISH", clue: "It has fins, scales and gills." },
   Riddle { word: "NET", clue: "A tennis ball has to go over it." },
   Riddle { word: "DOOR", clue: "You knock on it before you go in." },
-  Riddle { word: "GOAT", clue: "A bearded farm animal, whose young are kids." },
+  Riddle { word: "TREE", clue: "It has roots, a trunk and branches." },
   Riddle { word: "ICE", clue: "Water, frozen solid." },
   Riddle { word: "STAR", clue: "It twinkles in the night sky." },
   Riddle { word: "FROG", clue: "It hops and croaks, and was once a tadpole." },
@@ -40,7 +40,7 @@ const easy: List<Riddle> = [
   Riddle { word: "CRAB", clue: "It has pincers, and walks sideways." },
   Riddle { word: "TOE", clue: "One of five on each foot." },
   Riddle { word: "SAND", clue: "It runs through an hourglass." },
-  Riddle { word: "GOLD", clue: "The metal of the winner's medal." },
+  Riddle { word: "IRON", clue: "You press the creases out of a shirt with it." },
   Riddle { word: "EEL", clue: "A long, slippery fish that looks like a snake." },
   Riddle { word: "TENT", clue: "A camper pitches it, and sleeps in it." },
   Riddle { word: "NOSE", clue: "You smell with it." },
@@ -48,7 +48,7 @@ const easy: List<Riddle> = [
   Riddle { word: "ROOF", clue: "The top of a house, made of slates or thatch." },
   Riddle { word: "BONE", clue: "A dog buries it, and a skeleton has many." },
   Riddle { word: "NUT", clue: "It screws onto a bolt." },
-  Riddle { word: "FLAG", clue: "Each country has one to fly from a pole." },
+  Riddle { word: "RICE", clue: "The grain that grows in a paddy." },
   Riddle { word: "COIN", clue: "Toss it for heads or tails." },
   Riddle { word: "SEA", clue: "The salt water that lies round an island." },
   Riddle { word: "HAND", clue: "It has a palm, a thumb and four fingers." },
@@ -62,7 +62,7 @@ const easy: List<Riddle> = [
   Riddle { word: "CHIN", clue: "The part of your face below your mouth." },
   Riddle { word: "FOUR", clue: "How many sides a square has." },
   Riddle { word: "EAST", clue: "Where the sun rises." },
-  Riddle { word: "LAMB", clue: "A baby sheep." },
+  Riddle { word: "CORN", clue: "Its yellow kernels grow on a cob." },
 ]
 
 const middling: List<Riddle> = [
