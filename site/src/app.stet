@@ -6,7 +6,9 @@ import widgets/tooltips
 import ./drawing/stone { StonePaints }
 import ./journey
 import ./rules/gift
+import ./rules/grades { Address }
 import ./rules/practice { stones }
+import ./rules/quarry { puzzle_at }
 import ./views/game { Game }
 import ./views/help { Help }
 import ./views/picker { Picker }
@@ -19,12 +21,14 @@ var is_carving = false
 var is_reading_help = false
 
 live gift_code = router.query("gift")
+live quarry_code = router.query("quarry")
+live is_practicing = @gift_code is none and @quarry_code is none
 
 view Layout(children: view()) {
   <div class="page dark" on.keydown={hear_key(event)}>
     <header>
       <h1>"The Broken Ogham Stone"</h1>
-      <Picker current={if @gift_code is none { journey.number } else { none }}/>
+      <Picker current={if @is_practicing { journey.number } else { none }}/>
       <div class="actions">
         <button class="ghost" on.click={@is_reading_help = true}>
           <Icon name={icons.book_open}/><span>"How to play"</span>
@@ -47,6 +51,12 @@ view Layout(children: view()) {
 view Home() at else in Layout {
   if @gift_code is some(code) {
     <GiftStone key={code} code={code}/>
+  } else if @quarry_code is some(code) {
+    if Address.from_code(code) is some(address) {
+      <QuarryStone key={address} address={address}/>
+    } else {
+      <NoSuchStone/>
+    }
   } else {
     <PracticeStone key={journey.number} number={journey.number}/>
   }
@@ -65,6 +75,20 @@ view PracticeStone(number: Int) {
     }
     if @unfound > 0 { <span>"It has another answer, too."</span> }
   </Game>
+}
+
+view QuarryStone(address: Address) {
+  live puzzle = puzzle_at(address)
+
+  <title>"{@puzzle.title} · The Broken Ogham Stone"</title>
+  <Game puzzle={@puzzle} name="quarry/{address.code()}" on.restore={}></Game>
+}
+
+view NoSuchStone() {
+  <title>"No such stone · The Broken Ogham Stone"</title>
+  <main class="lost panel">
+    <p>"There's no such stone in the quarry."</p>
+  </main>
 }
 
 view GiftStone(code: Text) {

@@ -1,5 +1,5 @@
-import test_tabs { BrowserTab, css, open_tab }
-import ./player { is_restored, loose, raise, reading, stacked }
+import test_tabs { css, open_tab }
+import ./player { hint, is_restored, loose, raise, reading, stacked }
 
 with test_tabs
 
@@ -125,8 +125,6 @@ test "one stone's moves can't be undone on the next" {
   tab.click("Stone 2")
   expect tab.is_disabled("Undo")
 }
-
-fn hint(tab: BrowserTab) -> Text { tab.texts(css(".hint p")).join("") }
 
 test "a hint lights its fragment, and stays until it has been followed" {
   tab = open_tab("/?stone=2")

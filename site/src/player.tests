@@ -1,5 +1,10 @@
 // The steps that page tests share.
 import test_tabs { BrowserTab, css }
+import ./rules/board { Board }
+import ./rules/grades { Address }
+import ./rules/puzzle { Puzzle }
+import ./rules/quarry { puzzle_at }
+import ./rules/solver
 
 // These were worked out by hand from practice.stet.
 pub const solutions: List<(List<Int>, Text)> = [
@@ -25,6 +30,17 @@ pub fn raise(tab: BrowserTab, numbers: [Int]) {
   }
 }
 
+pub fn quarry_stone(code: Str) -> Puzzle {
+  puzzle_at(Address.from_code(code) else panic("there's no {code}"))
+}
+
+// What to give `raise`, to restore a stone whose fragments lie as they arrived.
+pub fn moves_for(puzzle: Puzzle) -> List<Int> {
+  tray = Board(puzzle.fragments).tray
+  solution = solver.finish([], tray, puzzle.answers) else panic("it can't be restored")
+  solution.map(piece => if tray.has(piece) { piece.number } else { -piece.number })
+}
+
 // The numbers on the stone, from the bottom up.
 pub fn stacked(tab: BrowserTab) -> Text { tab.texts(css(".stone .number")).reversed().join(" ") }
 
@@ -47,3 +63,5 @@ pub fn reading(tab: BrowserTab) -> Text {
 }
 
 pub fn verdict(tab: BrowserTab) -> Text { tab.texts(css(".verdict")).join(" ") }
+
+pub fn hint(tab: BrowserTab) -> Text { tab.texts(css(".hint p")).join("") }
