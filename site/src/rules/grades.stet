@@ -1,12 +1,15 @@
 // The quarry's grades, and the address that names each of its stones.
+import json { Json }
 
 pub type Grade = easy | middling | hard
+pub Grade is Json
 
 pub const stones_in_grade = 500
 
 pub type StoneNumber = Int where 1 <= it <= stones_in_grade
 
 pub data Address { grade: Grade, number: StoneNumber }
+pub Address is Json
 
 // This is what follows "?quarry=", as in "hard-37".
 pub fn Address.code(self) -> Text { "{@grade.name}-{@number}" }

@@ -62,11 +62,25 @@ pub fn Progress.next_broken(self, stones: [Puzzle], number: Int) -> Int? {
     }
   }
 
-  broken = List.filled_by(stones.size, at => at + 1).filter(it => not @has_restored(stones[it - 1]))
+  first_broken_after(stones.map(stone => @has_restored(stone)), number)
+}
+
+// The same for any row of stones, given whether each is restored.
+pub fn first_broken_after(restored: [Bool], number: Int) -> Int? {
+  claim (result is none) == (every is_restored in restored { is_restored })
+  claim if result is some(next) { 1 <= next <= restored.size and not restored[next - 1] }
+  claim if result is some(next) {
+    every it in 1..=restored.size {
+      is_passed = if next > number { number < it < next } else { it > number or it < next }
+      not is_passed or restored[it - 1]
+    }
+  }
+
+  broken = List.filled_by(restored.size, at => at + 1).filter(it => not restored[it - 1])
   prove every i in 0..broken.size {
     every j in 0..i { broken[j] < broken[i] }
   }
 
-  prove every it in 1..=stones.size { @has_restored(stones[it - 1]) or broken.has(it) }
+  prove every it in 1..=restored.size { restored[it - 1] or broken.has(it) }
   broken.first_where(it => it > number) else broken.first()
 }
