@@ -18,6 +18,10 @@ h1 { margin: 0; font-size: 1.55rem; font-weight: 500; letter-spacing: 0.01em }
 .lost { max-width: 26rem; margin: 15vh auto 0; padding: 24px; text-align: center }
 .lost p { margin: 0 0 16px }
 
+@media (1100px <= width < 1200px) {
+  h1 { font-size: 1.3rem }
+}
+
 @media (width < 1100px) {
   header { flex-wrap: wrap; column-gap: 6px; padding: 10px }
   header :global(nav) { order: 1; justify-content: center; width: 100% }

@@ -12,17 +12,21 @@ import ./rules/quarry { puzzle_at }
 import ./views/game { Game }
 import ./views/help { Help }
 import ./views/picker { Picker }
+import ./views/quarry_dialog { QuarryDialog }
 import ./views/toolbar { hear_key }
 import ./views/workshop { Workshop }
+import ./wording { describe_finished }
 
 const config = site.Config { base: "./" }
 
 var is_carving = false
+var is_in_quarry = false
 var is_reading_help = false
 
 live gift_code = router.query("gift")
 live quarry_code = router.query("quarry")
 live is_practicing = @gift_code is none and @quarry_code is none
+live is_practice_over = journey.progress.next_broken(stones, 0) is none
 
 view Layout(children: view()) {
   <div class="page dark" on.keydown={hear_key(event)}>
@@ -33,6 +37,12 @@ view Layout(children: view()) {
         <button class="ghost" on.click={@is_reading_help = true}>
           <Icon name={icons.book_open}/><span>"How to play"</span>
         </button>
+        <button
+          class={if @is_practice_over { "primary" } else { "ghost" }}
+          on.click={@is_in_quarry = true}
+        >
+          <Icon name={icons.pickaxe}/><span>"Quarry"</span>
+        </button>
         <button on.click={@is_carving = true}>
           <Icon name={icons.hammer}/><span>"Carve your own"</span>
         </button>
@@ -40,6 +50,7 @@ view Layout(children: view()) {
     </header>
     children()
     if @is_carving { <Workshop on.close={@is_carving = false}/> }
+    if @is_in_quarry { <QuarryDialog on.close={@is_in_quarry = false}/> }
     if @is_reading_help { <Help on.close={@is_reading_help = false}/> }
     <StonePaints/>
     <toasts.ToastList/>
@@ -67,11 +78,12 @@ view PracticeStone(number: Int) {
   live unfound = @puzzle.answers.size - journey.progress.count_found(@puzzle)
 
   <title>"{@puzzle.title} · The Broken Ogham Stone"</title>
-  <Game puzzle={@puzzle} name="stone/{number}" on.restore={journey.record(value)}>
+  <Game puzzle={@puzzle} name="stone/{number}" on.restore={journey.record(value)} on.hint={}>
     if journey.progress.next_broken(stones, number) is some(next) {
       <a class="button primary" href="?stone={next}">"Next stone"</a>
     } else {
       <span>"All {stones.size} stones are standing."</span>
+      <QuarryOffer/>
     }
     if @unfound > 0 { <span>"It has another answer, too."</span> }
   </Game>
@@ -81,14 +93,26 @@ view QuarryStone(address: Address) {
   live puzzle = puzzle_at(address)
 
   <title>"{@puzzle.title} · The Broken Ogham Stone"</title>
-  <Game puzzle={@puzzle} name="quarry/{address.code()}" on.restore={}></Game>
+  <Game puzzle={@puzzle} name="quarry/{address.code()}" on.restore={journey.note_restored(address)} on.hint={journey.note_hint(address)}>
+    if journey.ledger.next_broken(address.grade, address.number) is some(next) {
+      <a class="button primary" href="?quarry={next.code()}">"Next stone"</a>
+    } else {
+      <span>{describe_finished(address.grade)}</span>
+      <QuarryOffer/>
+    }
+  </Game>
 }
 
 view NoSuchStone() {
   <title>"No such stone · The Broken Ogham Stone"</title>
   <main class="lost panel">
     <p>"There's no such stone in the quarry."</p>
+    <QuarryOffer/>
   </main>
+}
+
+view QuarryOffer() {
+  <button class="primary" on.click={@is_in_quarry = true}>"Go to the quarry"</button>
 }
 
 view GiftStone(code: Text) {
@@ -96,7 +120,7 @@ view GiftStone(code: Text) {
 
   <title>"A stone for you · The Broken Ogham Stone"</title>
   if @puzzle is some(puzzle) {
-    <Game puzzle={puzzle} name="gift/{code}" on.restore={}>
+    <Game puzzle={puzzle} name="gift/{code}" on.restore={} on.hint={}>
       <button class="primary" on.click={@is_carving = true}>"Carve one back"</button>
     </Game>
   } else {

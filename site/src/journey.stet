@@ -1,6 +1,8 @@
-// Which practice stone is open, and which have been restored.
+// Which practice stone is open, and which stones have been restored, there and in the quarry.
 import router
 import storage
+import ./rules/grades { Address }
+import ./rules/ledger { Ledger }
 import ./rules/practice { stones }
 import ./rules/progress { Progress, Restoration }
 
@@ -18,3 +20,10 @@ fn number_in_address() -> Int? {
 }
 
 pub fn record(restoration: Restoration) { @saved.change(it => it.add(restoration)) }
+
+live saved_ledger = storage.slot("ogham-quarry", Ledger())
+pub live ledger: Ledger = @saved_ledger.value
+
+pub fn note_hint(stone: Address) { @saved_ledger.change(it => it.note_hint(stone)) }
+
+pub fn note_restored(stone: Address) { @saved_ledger.change(it => it.note_restored(stone)) }

@@ -17,8 +17,9 @@ pub const stack_list = 1
 pub type Turned = nothing | piece(Int) | stack
 
 // The board is saved in the browser under `name`, which no other stone may have. `on.restore` is
-// called whenever a move leaves a stack that's accepted.
-pub helper play(puzzle: Puzzle, name: Str, on.restore: Restoration) {
+// called whenever a move leaves a stack that's accepted, and `on.hint` whenever asking shows a
+// hint.
+pub helper play(puzzle: Puzzle, name: Str, on.restore: Restoration, on.hint) {
   live saved =
     storage.slot("ogham-board/{name}", Arrangement(), on.outside_change: follow_other_tab())
 
@@ -83,7 +84,10 @@ pub helper play(puzzle: Puzzle, name: Str, on.restore: Restoration) {
     settle(:nothing)
   }
 
-  pub fn ask_for_hint() { @hint = next_hint(@board, puzzle.answers) }
+  pub fn ask_for_hint() {
+    @hint = next_hint(@board, puzzle.answers)
+    if @hint is not none { on.hint() }
+  }
 
   // The history is cleared, or Undo would erase the other tab's moves.
   fn follow_other_tab() {

@@ -86,12 +86,13 @@ test "every shortcut works wherever the Tab key can put the focus" {
     stops += 1
   }
 
-  // These are twelve stones, two dialogs, three controls for each fragment and three commands.
-  expect stops == 26
+  // These are twelve stones, three dialogs, three controls for each fragment and three commands.
+  expect stops == 27
 }
 
 test "no shortcut reaches the stone from a dialog" {
-  (opener, heading) = each(("How to play", ".help h2"), ("Carve your own", ".workshop h2"))
+  (opener, heading) =
+    each(("How to play", ".help h2"), ("Quarry", ".quarry h2"), ("Carve your own", ".workshop h2"))
   tab = open_tab("/")
   raise(tab, [2])
   tab.click(opener)

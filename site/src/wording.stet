@@ -1,6 +1,7 @@
 // The sentences that the page builds from the state of a stone.
 import ./rules/fragment { End, Fragment }
 import ./rules/gift { Flaw, longest_clue, longest_word }
+import ./rules/grades { Grade, stones_in_grade }
 import ./rules/hints { Hint }
 import ./rules/ogham { Mark, find_groups }
 import ./rules/stack { count_misfits, groups_of, judge, reading_of }
@@ -80,6 +81,16 @@ pub fn describe_hint(hint: Hint) -> Text {
       "Fragment {placing.number} goes {place}{way_up}."
     }
   }
+}
+
+pub table describe_grade(grade: Grade) -> Str {
+  :easy     => "Words of 3 or 4 letters, in 3 or 4 fragments."
+  :middling => "Words of 5 or 6 letters, whose breaks fit in more than one way."
+  :hard     => "Words of 7 or 8 letters, with strays among the fragments."
+}
+
+pub fn describe_finished(grade: Grade) -> Text {
+  "All {stones_in_grade} {grade.name} stones are standing."
 }
 
 pub fn describe_flaw(flaw: Flaw) -> Text {

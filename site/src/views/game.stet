@@ -10,8 +10,8 @@ import ./toolbar { Toolbar }
 
 // The board is saved under `name`. `children` say where to go next, and are shown once the stone is
 // restored.
-pub view Game(puzzle: Puzzle, name: Str, children: view(), on.restore: Restoration) {
-  live game = play(puzzle, name, on.restore: on.restore(value))
+pub view Game(puzzle: Puzzle, name: Str, children: view(), on.restore: Restoration, on.hint) {
+  live game = play(puzzle, name, on.restore: on.restore(value), on.hint: on.hint())
 
   <main>
     <section class="clue panel">

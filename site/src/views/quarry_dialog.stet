@@ -1,0 +1,40 @@
+// The dialog in which a player sees how each grade is going, and takes a stone from it.
+import icons { Icon }
+import widgets/dialog
+import ../journey
+import ../rules/grades { Grade, stones_in_grade }
+import ../rules/quarry { title_of }
+import ../wording { describe_finished, describe_grade }
+
+pub view QuarryDialog(on.close) {
+  <dialog.Dialog class="quarry" aria-label="The quarry" on.close={on.close()}>
+    <h2>"The quarry"</h2>
+    <p>"Each grade has {stones_in_grade} stones. One is unaided if you restore it before any hint."</p>
+    <ul class="list">
+      for grade in Grade.all { <GradeRow grade={grade} on.choose={on.close()}/> }
+    </ul>
+    <button class="ghost close" aria-label="Close" on.click={on.close()}>
+      <Icon name={icons.x}/>
+    </button>
+  </dialog.Dialog>
+}
+
+view GradeRow(grade: Grade, on.choose) {
+  live restored = journey.ledger.count_restored(grade)
+  live unaided = journey.ledger.count_unaided(grade)
+
+  <li>
+    <div>
+      <h3>{title_of(grade)}</h3>
+      <p>{describe_grade(grade)}</p>
+      <p class="tally">"{@restored} restored, {@unaided} unaided"</p>
+    </div>
+    if journey.ledger.next_broken(grade, 0) is some(lowest) {
+      <a class="button" href="?quarry={lowest.code()}" on.click={on.choose()}>
+        "Open {title_of(grade)} {lowest.number}"
+      </a>
+    } else {
+      <p class="finished">{describe_finished(grade)}</p>
+    }
+  </li>
+}
