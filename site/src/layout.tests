@@ -1,6 +1,6 @@
 // These measure the page in windows of several sizes.
-import test_tabs { BoundingBox, css, open_tab, wait }
-import ./player { raise }
+import test_tabs { BoundingBox, BrowserTab, css, open_tab, wait }
+import ./player { raise, reading }
 import ./rules/gift { Gift }
 
 with test_tabs
@@ -77,5 +77,30 @@ test "at any size, nothing lies over a stroke, a label or a fragment's buttons" 
     for box in tab.bounding_boxes(css(".stone :is(.cut, .bracket text, .buttons)")) {
       expect others.filter(other => other.overlaps(box)) == []
     }
+  }
+}
+
+fn expect_labels_apart(tab: BrowserTab) {
+  labels = tab.bounding_boxes(css(".stone .bracket text"))
+  for at, label in labels {
+    expect labels[..at].filter(other => other.overlaps(label)) == []
+  }
+}
+
+// The second stone is drawn as wide as any, and has the widest label, M, in the outer column.
+test "at any size, the labels of short letters touch neither each other nor the tray" {
+  set_time_limit(120s)
+  (query, moves, letters) =
+    each(("stone=11", [-6, -4, 2], "S A B H O"), ("quarry=easy-96", [4, -2], "A B M A"))
+
+  tab = open_tab("/?{query}")
+  raise(tab, moves)
+  expect reading(tab) == letters
+  for (width, height) in windows[..] + [(390, 700), (1280, 1200)] {
+    tab.resize(width, height)
+    wait(1s)
+    expect_labels_apart(tab)
+    tray = tab.bounding_box(css(".tray"))
+    expect tab.bounding_boxes(css(".stone .bracket text")).all(label => not label.overlaps(tray))
   }
 }

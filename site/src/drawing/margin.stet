@@ -15,8 +15,8 @@ pub fn lift(lower: Fragment, upper: Fragment) -> Int {
 }
 
 // A letter that's split over several fragments has a bracket on each, and these meet at the joins.
-// Only the one that has the group's middle has a `label_height`.
-pub data Bracket { group: Group, bottom: Int, top: Int, label_height: Int? }
+// Only the one that has the group's middle has a `label_height`. Labels are in two columns.
+pub data Bracket { group: Group, bottom: Int, top: Int, label_height: Int?, is_label_outer: Bool }
 
 // How far short of its step's end a bracket stops, so that neighbors don't touch.
 const inset = 4
@@ -29,7 +29,9 @@ pub fn brackets(stack: [Fragment], position: Int) -> List<Bracket> {
   // Where the stack's lowest step would begin, measured from this fragment's foot.
   base = step_height(fragment, -first) - step / 2
 
-  groups_of(stack).filter(group => group.start < last and group.end > first).map(group => Bracket {
+  groups = groups_of(stack)
+  crowded = crowded_out(groups)
+  groups.filter(group => group.start < last and group.end > first).map(group => Bracket {
     group,
     bottom: if group.start < first {
       -lift(stack[position - 1], fragment)
@@ -42,5 +44,19 @@ pub fn brackets(stack: [Fragment], position: Int) -> List<Bracket> {
     } else {
       none
     },
+    is_label_outer: crowded.has(group),
   })
+}
+
+// The groups whose labels go in the outer column. A label needs two steps, and short letters with
+// no blank between them are closer than that.
+fn crowded_out(groups: [Group]) -> List<Group> {
+  var outer = List<Group>()
+  for at in 1..groups.size {
+    (below, group) = (groups[at - 1], groups[at])
+    half_steps_apart = (group.start + group.end) - (below.start + below.end)
+    if half_steps_apart < 4 and outer.last() != below { outer.push(group) }
+  }
+
+  outer
 }

@@ -30,3 +30,25 @@ test "the labels spell the reading" (stack: List<Fragment>) {
 
   expect labels == reading_of(stack)
 }
+
+test "two labels in one column are at least two steps apart" (stack: List<Fragment>) {
+  var labels = List<(Bool, Int)>(), foot = 0
+  for position, fragment in stack {
+    if position > 0 { foot += lift(stack[position - 1], fragment) }
+    for bracket in brackets(stack, position) {
+      y = foot + (bracket.label_height else continue)
+      expect labels.all(
+        ((is_outer, below)) => is_outer != bracket.is_label_outer or y - below >= 40
+      )
+      labels.push((bracket.is_label_outer, y))
+    }
+
+    foot += height(fragment)
+  }
+}
+
+test "a label is moved out only when it has to be" {
+  stack = [parse_fragment("worn .o./></.oo>>o. worn")]
+  expect brackets(stack, 0).map(it => it.is_label_outer)
+    == [false, false, true, false, true, false, false, true]
+}

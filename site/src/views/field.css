@@ -3,7 +3,9 @@
 .field {
   --button: 32px;
   --button-gap: 6px;
-  --largest-unit: min(1.45px, (100cqw - 280px) / 370);
+
+  /* The last limit leaves room beside the stone for two columns of labels. */
+  --largest-unit: min(1.45px, (100cqw - 280px) / 370, (100cqw - 110px) / 516);
 
   /* The height that the stone leaves free, so that a hint hides none of it. */
   --spare-height: 50px;
@@ -184,7 +186,10 @@ section :global(.lifted) :is(.buttons, .annotations) { display: none }
   .field {
     --button: 29px;
     --button-gap: 2px;
-    --largest-unit: calc((100vw - 182px) / 360);
+    --largest-unit: min((100vw - 146px) / 438, (100vw - 84px) / 516);
+
+    /* The stone is off center, as its buttons need more room than its labels. */
+    --offset: max(0px, 62px - 78 * var(--largest-unit));
     --ground: 16px;
 
     /* Here a hint may take three lines, and the tools have a row of their own. */
@@ -194,8 +199,8 @@ section :global(.lifted) :is(.buttons, .annotations) { display: none }
 
   .tray { margin-bottom: 0; padding-inline: 4px }
   .tray h2 { text-align: center }
-  .stone { padding-right: 30px }
-  .stone .note, .foot { right: 30px }
+  .stone { padding-right: var(--offset) }
+  .stone .note, .foot { right: var(--offset) }
   .stone .note { padding: 6px; font-size: 0.8rem }
   .tools { grid-area: 2 / 1 / auto / span 2; padding-block: 4px }
   .hint p { font-size: 0.8rem }
