@@ -28,7 +28,13 @@ h1 { margin: 0; font-size: 1.55rem; font-weight: 500; letter-spacing: 0.01em }
 }
 
 @media (width < 700px) {
-  h1 { font-size: 1.25rem }
+  /* The game takes whatever height the header leaves. */
+  .page { display: flex; flex-direction: column; height: 100dvh; min-height: min-content }
+  header { flex: none; gap: 0; width: 100%; padding-block: 2px 4px }
+  h1 { font-size: min(1.25rem, 4.6vw) }
+  .actions { gap: 2px }
+  .actions button { height: 34px; min-height: 0; padding-inline: 9px }
+  .lost { margin-inline: 10px }
 
   /* The buttons' words are kept for screen readers. */
   .actions span {
@@ -38,4 +44,9 @@ h1 { margin: 0; font-size: 1.55rem; font-weight: 500; letter-spacing: 0.01em }
     overflow: hidden;
     clip-path: inset(50%);
   }
+}
+
+/* A pick and a hammer look alike, so the quarry keeps its word wherever there's room. */
+@media (360px <= width < 700px) {
+  .actions .kept { position: static; width: auto; height: auto; clip-path: none }
 }

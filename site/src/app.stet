@@ -41,7 +41,7 @@ view Layout(children: view()) {
           class={if @is_practice_over { "primary" } else { "ghost" }}
           on.click={@is_in_quarry = true}
         >
-          <Icon name={icons.pickaxe}/><span>"Quarry"</span>
+          <Icon name={icons.pickaxe}/><span class="kept">"Quarry"</span>
         </button>
         <button on.click={@is_carving = true}>
           <Icon name={icons.hammer}/><span>"Carve your own"</span>
@@ -93,7 +93,12 @@ view QuarryStone(address: Address) {
   live puzzle = puzzle_at(address)
 
   <title>"{@puzzle.title} · The Broken Ogham Stone"</title>
-  <Game puzzle={@puzzle} name="quarry/{address.code()}" on.restore={journey.note_restored(address)} on.hint={journey.note_hint(address)}>
+  <Game
+    puzzle={@puzzle}
+    name="quarry/{address.code()}"
+    on.restore={journey.note_restored(address)}
+    on.hint={journey.note_hint(address)}
+  >
     if journey.ledger.next_broken(address.grade, address.number) is some(next) {
       <a class="button primary" href="?quarry={next.code()}">"Next stone"</a>
     } else {

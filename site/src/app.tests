@@ -169,7 +169,10 @@ test "the chart names each letter in Irish, with no need for a mouse" {
 test "whatever has a tooltip can take the keyboard's focus" {
   tab = open_tab(each("/?stone=1", "/?gift=Q0FUOkl0IHB1cnJzLgo"))
   raise(tab, [2])
-  if each(none, some("How to play"), some("Quarry"), some("Carve your own")) is some(opener) { tab.click(opener) }
+  if each(none, some("How to play"), some("Quarry"), some("Carve your own")) is some(opener) {
+    tab.click(opener)
+  }
+
   expect tab.count(css("[data-tip]")) > 0
   expect tab.count(css(":is([data-tip], [title]):not(a[href], button, input, [tabindex='0'])")) == 0
 }

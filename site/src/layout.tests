@@ -1,6 +1,8 @@
 // These measure the page in windows of several sizes.
-import test_tabs { BoundingBox, BrowserTab, css, open_tab, wait }
-import ./player { raise, reading }
+import test_tabs { BoundingBox, BrowserTab, css, open_blank_tab, open_tab, wait }
+import ./player {
+  is_restored, moves_for, quarry_stone, raise, reading, solutions, stacked, verdict,
+}
 import ./rules/gift { Gift }
 
 with test_tabs
@@ -14,7 +16,10 @@ const windows = [
 test "on a small phone, the chart's slanting letters line up with the others" {
   tab = open_tab("/")
   tab.resize(340, 640)
-  (n, r) = (tab.bounding_box(css("[data-letter=n]")), tab.bounding_box(css("[data-letter=r]")))
+  tab.click("Chart")
+  wait(1s)
+  n = tab.bounding_box(css(".sheet [data-letter=n]"))
+  r = tab.bounding_box(css(".sheet [data-letter=r]"))
   expect (r.x - n.x).abs() < 1.0 and (r.width - n.width).abs() < 1.0
 }
 
@@ -30,20 +35,24 @@ test "at any width, all that's in a panel stays clear of its sides" {
   for (width, height) in windows {
     tab.resize(width, height)
     expect not tab.overflows_horizontally(css("html"))
-    for panel in [".clue", ".desk", ".chart"] {
+    chart = if width < 700 { ".sheet" } else { ".chart" }
+    if width < 700 { tab.click("Chart") }
+    wait(1s)
+    for panel in [".clue", ".desk", chart] {
       outer = tab.bounding_box(css(panel))
       expect tab.bounding_boxes(css("{panel} *")).all(box => is_within_sides(box, outer, 8.0))
     }
 
-    entries = tab.bounding_boxes(css(".entry"))
+    entries = tab.bounding_boxes(css("{chart} .entry"))
     for part in ["svg", "b", "i"] {
-      for at, box in tab.bounding_boxes(css(".entry > {part}")) {
+      for at, box in tab.bounding_boxes(css("{chart} .entry > {part}")) {
         expect is_within_sides(box, entries[at], -0.5)
       }
     }
 
     // Squeezing a letter's picture until it can't be read is no way to make it fit.
-    expect tab.bounding_boxes(css(".entry > svg")).all(box => box.width >= 22.0)
+    expect tab.bounding_boxes(css("{chart} .entry > svg")).all(box => box.width >= 22.0)
+    if width < 700 { tab.click("Close") }
   }
 }
 
@@ -64,6 +73,7 @@ test "at any size, nothing lies over a stroke, a label or a fragment's buttons" 
   (query, moves) = each(
     ("stone=12", [-6, 2, 1, 4, 3, 5, 7]),
     ("stone=11", [1, 2, 3, 4, 5, 6, 7]),
+    ("quarry=hard-488", [1, 2, 3, 4, 5, 6, 7]),
     ("gift={Gift("nqrinqri", "A clue").code()}", [1, 2, 3, 4, 5, 6, 7]),
   )
 
@@ -103,4 +113,94 @@ test "at any size, the labels of short letters touch neither each other nor the 
     tray = tab.bounding_box(css(".tray"))
     expect tab.bounding_boxes(css(".stone .bracket text")).all(label => not label.overlaps(tray))
   }
+}
+
+fn is_in_phone_window(box: BoundingBox) -> Bool {
+  box.width > 0.0
+    and box.x >= 0.0
+    and box.x + box.width <= 390.0
+    and box.y >= 0.0
+    and box.y + box.height <= 700.0
+}
+
+// The header is among these, so the page hasn't been scrolled to show the rest.
+fn expect_all_in_view(tab: BrowserTab) {
+  wait(1s)
+  needed = tab.bounding_boxes(css("h1, .riddle, .letters li, .verdict, .toolbar button, .fragment"))
+  overlays = tab.bounding_boxes(css(".desk, .toolbar, .hint p, .onward > *"))
+  expect (needed + overlays).filter(box => not is_in_phone_window(box)) == []
+  expect tab.bounding_boxes(css(".desk :is(li, .verdict)"))
+    .all(box => is_within_sides(box, tab.bounding_box(css(".desk")), 8.0))
+  for box in tab.bounding_boxes(css(".riddle, .field :is(.cut, .bracket text, .buttons)")) {
+    expect overlays.filter(other => other.overlaps(box)) == []
+  }
+}
+
+fn open_phone(query: Str) -> BrowserTab {
+  tab = open_blank_tab()
+  tab.resize(390, 700)
+  tab.visit("/?{query}")
+  tab
+}
+
+test "on a phone, the reading and the buttons are in view, and the chart is one tap away" {
+  tab = open_phone("stone=11")
+  raise(tab, [-6, -4, 2])
+  expect reading(tab) == "S A B H O" and verdict(tab) == "The breaks fit so far."
+  expect_all_in_view(tab)
+
+  tab.tap("Chart")
+  wait(1s)
+  entries = tab.bounding_boxes(css(".sheet .entry"))
+  expect entries.size == 20 and entries.all(is_in_phone_window)
+  expect tab.texts(css(".sheet .lit b")) == ["B", "S", "H", "A", "O"]
+  expect not tab.bounding_box(css(".sheet")).overlaps(tab.bounding_box(css(".toolbar")))
+  tab.tap("Close")
+  expect tab.count(css(".sheet")) == 0 and stacked(tab) == "6 4 2" and reading(tab) == "S A B H O"
+}
+
+// Hard 488 is as tall as any quarry stone, and can show the most letters. The gift has the longest
+// clue there can be.
+test "they stay in view on every kind of stone, with all its fragments stacked and a hint" {
+  set_time_limit(120s)
+  gift = Gift("nqrinqri", "W".repeat(100))
+  tab = open_phone(each("stone=12", "quarry=hard-37", "quarry=hard-488", "gift={gift.code()}"))
+  expect_all_in_view(tab)
+  raise(tab, [1, 2, 3, 4, 5, 6, 7])
+  tab.click("Hint")
+  expect_all_in_view(tab)
+  expect_labels_apart(tab)
+}
+
+test "and when the stone is restored, along with the way on" {
+  set_time_limit(120s)
+  (query, moves) = each(
+    ("stone=9", solutions[8].0),
+    ("quarry=easy-1", moves_for(quarry_stone("easy-1"))),
+    ("quarry=hard-488", moves_for(quarry_stone("hard-488"))),
+  )
+
+  tab = open_phone(query)
+  raise(tab, moves)
+  expect is_restored(tab) and tab.is_visible("Next stone")
+  expect_all_in_view(tab)
+}
+
+test "a long verdict stays in view, and doesn't move the stone" {
+  tab = open_phone("stone=8")
+  field = tab.bounding_box(css(".field"))
+  raise(tab, [-5, -1, 3])
+  expect verdict(tab)
+    == "1 join doesn't fit. A group of 6 strokes is unreadable. No letter has more than five."
+  expect_all_in_view(tab)
+  expect tab.bounding_box(css(".field")) == field
+}
+
+test "on a phone, a finger can still drag a fragment onto the stone" {
+  tab = open_phone("quarry=hard-37")
+  tab.finger_down("Move fragment 7", 30.0, 15.0)
+  tab.finger_move(css(".stone .sortable"), 100.0, 300.0)
+  tab.finger_up()
+  expect_all_in_view(tab)
+  expect stacked(tab) == "7"
 }

@@ -15,7 +15,11 @@ pub view Annotations(stack: List<Fragment>, position: Int) {
     for at, bracket in brackets(stack, position) key at {
       <g class="bracket" class.unreadable={bracket.group.letter() is none}>
         <line x1="-108" x2="-108" y1={-bracket.bottom} y2={-bracket.top}/>
-        if bracket.label_height is some(y) { <text x={if bracket.is_label_outer { -150 } else { -119 }} y={-y}>{bracket.group.text()}</text> }
+        if bracket.label_height is some(y) {
+          <text x={if bracket.is_label_outer { -150 } else { -119 }} y={-y}>
+            {bracket.group.text()}
+          </text>
+        }
       </g>
     }
   </svg>

@@ -9,6 +9,7 @@
 
   /* The height that the stone leaves free, so that a hint hides none of it. */
   --spare-height: 50px;
+  --tray-spare-height: 84px;
   container-type: inline-size;
   display: grid;
   grid-template-columns: auto minmax(0, 1fr);
@@ -16,7 +17,7 @@
 }
 
 .tray {
-  --unit: min(var(--largest-unit) * 0.8, (var(--field-height) - 84px) / (var(--full-height) + var(--pieces) * 42));
+  --unit: min(var(--largest-unit) * 0.8, (var(--field-height) - var(--tray-spare-height)) / (var(--full-height) + var(--pieces) * 42));
   display: flex;
   flex-direction: column;
   margin-block: 8px 20px;
@@ -190,18 +191,33 @@ section :global(.lifted) :is(.buttons, .annotations) { display: none }
 
     /* The stone is off center, as its buttons need more room than its labels. */
     --offset: max(0px, 62px - 78 * var(--largest-unit));
-    --ground: 16px;
+    --ground: 10px;
 
-    /* Here a hint may take three lines, and the tools have a row of their own. */
-    --spare-height: calc(84px + 56px);
-    grid-template-rows: 1fr auto;
+    /* Here a hint is above the field, and the tools have a row of their own. */
+    --spare-height: calc(12px + 44px);
+    --tray-spare-height: calc(6px + 44px);
+    container-type: size;
+    grid-template-rows: minmax(0, 1fr) auto;
+    min-height: 0;
   }
 
-  .tray { margin-bottom: 0; padding-inline: 4px }
-  .tray h2 { text-align: center }
+  .tray { margin-block: 0; padding: 0 4px; border-radius: 12px }
+  .tray h2 { position: absolute; width: 1px; height: 1px; overflow: hidden; clip-path: inset(50%) }
+  .stone .buttons { height: clamp(24px, 100%, var(--button)) }
+  .stone .buttons button { height: 100% }
   .stone { padding-right: var(--offset) }
   .stone .note, .foot { right: var(--offset) }
-  .stone .note { padding: 6px; font-size: 0.8rem }
-  .tools { grid-area: 2 / 1 / auto / span 2; padding-block: 4px }
-  .hint p { font-size: 0.8rem }
+  .stone .note { min-width: 96px; min-height: 120px; padding: 6px; font-size: 0.8rem }
+  .tools { grid-area: 2 / 1 / auto / span 2; padding-block: 1px }
+
+  .hint {
+    position: absolute;
+    inset: auto 0 calc(100% + 4px);
+    display: grid;
+    grid-area: auto;
+    place-self: auto;
+    justify-content: center;
+  }
+
+  .hint p { margin-top: 0; padding: 3px 12px; font-size: 0.8rem; line-height: 1.15 }
 }

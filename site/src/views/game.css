@@ -26,6 +26,10 @@ main {
 .advice p { grid-area: 1 / 1; margin: 0 }
 .unseen { visibility: hidden }
 
+.sheet { padding: 14px 16px }
+.sheet::backdrop { background: none; backdrop-filter: none }
+.close { position: absolute; top: 8px; right: 8px }
+
 .onward { display: flex; flex-wrap: wrap; align-items: center; gap: 6px 12px; margin-top: 10px }
 
 /* In one column, the landscape is only behind the stone. */
@@ -40,18 +44,47 @@ main {
   .clue { margin-top: 0 }
   .riddle { font-size: 1.2rem }
   .chart { margin-bottom: 72px }
-
-  /* The desk may be below the window, and the way on shouldn't be missed. */
-  .onward {
-    position: fixed;
-    inset: auto 0 0;
-    z-index: 3;
-    justify-content: center;
-    padding: 10px;
-    background: #0b1220;
-  }
+  .onward { z-index: 3; justify-content: center }
 }
 
 @media (700px <= width < 1100px) {
   main { grid-template: "clue clue" "hillside hillside" "desk chart" / 1fr 392px }
+
+  /* The desk may be below the window, and the way on shouldn't be missed. */
+  .onward { position: fixed; inset: auto 0 0; padding: 10px; background: #0b1220 }
+}
+
+/* On a phone the whole game is in the window, and the stone is scaled to the height that's left. */
+@media (width < 700px) {
+  main {
+    --field-height: 100cqh;
+    --ground: 56px;
+    position: relative;
+    flex: 1;
+    grid-template: "clue" auto "hillside" minmax(340px, 1fr) "desk" auto / minmax(0, 1fr);
+    gap: 4px;
+    width: 100%;
+    padding-bottom: 4px;
+  }
+
+  .chart { display: none }
+  .clue, .desk { padding: 5px 10px; border-radius: 12px }
+  .riddle { margin: 1px 0; font-size: 1.05rem; line-height: 1.15 }
+  .advice { font-size: 0.75rem; line-height: 1.2 }
+
+  /* A hint takes the advice's place. */
+  main:has(:global(.hint p)) .advice { opacity: 0 }
+
+  /* The way on is at the foot of the tray, which a restored stone leaves all but empty. */
+  .onward {
+    position: absolute;
+    inset: auto auto 52px 0;
+    grid-area: hillside;
+    width: 132px;
+    text-align: center;
+  }
+}
+
+@media (width < 380px) {
+  .advice { min-height: 2lh }
 }

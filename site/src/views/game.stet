@@ -1,4 +1,6 @@
 // One stone, with everything that's needed to restore it.
+import icons { Icon }
+import widgets/dialog
 import ../drawing/landscape { Landscape }
 import ../play { play }
 import ../rules/progress { Restoration }
@@ -12,6 +14,7 @@ import ./toolbar { Toolbar }
 // restored.
 pub view Game(puzzle: Puzzle, name: Str, children: view(), on.restore: Restoration, on.hint) {
   live game = play(puzzle, name, on.restore: on.restore(value), on.hint: on.hint())
+  var is_chart_open = false
 
   <main>
     <section class="clue panel">
@@ -27,12 +30,26 @@ pub view Game(puzzle: Puzzle, name: Str, children: view(), on.restore: Restorati
     </section>
     <div class="hillside">
       <Landscape is_sun_up={@game.is_restored}/>
-      <Field game={@game}><Toolbar game={@game}/></Field>
+      <Field game={@game}><Toolbar game={@game} on.chart={@is_chart_open = true}/></Field>
     </div>
     <div class="desk panel">
       <Reading game={@game} puzzle={puzzle}/>
       if @game.is_restored { <div class="onward">children()</div> }
     </div>
     <section class="chart panel"><Chart groups={@game.groups}/></section>
+    // A phone has no room for the chart, so there it comes down over the clue when it's asked for.
+    if @is_chart_open {
+      <dialog.Sheet
+        side={:top}
+        class="sheet"
+        aria-label="The alphabet"
+        on.close={@is_chart_open = false}
+      >
+        <div><Chart groups={@game.groups}/></div>
+        <button class="ghost close" aria-label="Close" on.click={@is_chart_open = false}>
+          <Icon name={icons.x}/>
+        </button>
+      </dialog.Sheet>
+    }
   </main>
 }

@@ -19,3 +19,9 @@ a:hover { background: #ffffff33 }
 a.restored { background: #e9b858; color: #1b2228 }
 a[aria-current] { height: 42px; box-shadow: inset 0 0 0 2px var(--chalk) }
 a[aria-current]:not(.restored) { color: var(--chalk) }
+
+@media (width < 700px) {
+  nav { height: 34px }
+  a { height: 28px }
+  a[aria-current] { height: 33px }
+}

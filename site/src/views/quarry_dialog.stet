@@ -9,7 +9,9 @@ import ../wording { describe_finished, describe_grade }
 pub view QuarryDialog(on.close) {
   <dialog.Dialog class="quarry" aria-label="The quarry" on.close={on.close()}>
     <h2>"The quarry"</h2>
-    <p>"Each grade has {stones_in_grade} stones. One is unaided if you restore it before any hint."</p>
+    <p>
+      "Each grade has {stones_in_grade} stones. One is unaided if you restore it before any hint."
+    </p>
     <ul class="list">
       for grade in Grade.all { <GradeRow grade={grade} on.choose={on.close()}/> }
     </ul>

@@ -44,3 +44,20 @@
 .verdict { margin: 0; color: var(--mist) }
 [data-verdict="misfit"] .verdict, [data-verdict="unreadable"] .verdict { color: var(--rust) }
 [data-verdict="accepted"] .verdict { color: var(--moss) }
+
+/* This keeps one height whatever it says, so that the stone above it stays still. */
+@media (width < 700px) {
+  h2 { position: absolute; width: 1px; height: 1px; overflow: hidden; clip-path: inset(50%) }
+  .letters { flex-wrap: nowrap; gap: 2px; min-height: 28px; margin: 1px 0 3px }
+
+  .letters li, .letters:empty::before {
+    flex: 0 1 28px;
+    min-width: auto;
+    height: 28px;
+    padding-inline: 1px;
+    border-radius: 5px;
+    font-size: min(1.15rem, 4.4vw);
+  }
+
+  .verdict { min-height: 2lh; font-size: 0.8rem; line-height: 1.15 }
+}

@@ -5,3 +5,11 @@ button:hover:not(:disabled) { background: #ffffff1c }
 @container (width < 780px) {
   button { flex: 1; flex-direction: column; gap: 2px; height: 48px; padding: 0; font-size: 0.72rem }
 }
+
+@media (width < 700px) {
+  button { flex-basis: auto; height: 42px }
+}
+
+@media (width >= 700px) {
+  .open-chart { display: none }
+}

@@ -35,7 +35,7 @@ pub fn hear_key(key: KeyEvent) {
   if @listener.press(key, keyed_commands) is some(command) { @pressed.push(command) }
 }
 
-pub view Toolbar(game: play) {
+pub view Toolbar(game: play, on.chart) {
   fn is_possible(command: Command) -> Bool {
     match command {
       :undo => game.can_undo
@@ -72,5 +72,8 @@ pub view Toolbar(game: play) {
         {command.label}
       </button>
     }
+    <button class="ghost open-chart" on.click={on.chart()}>
+      <Icon name={icons.grid_3x3}/>"Chart"
+    </button>
   </div>
 }
