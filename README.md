@@ -13,9 +13,9 @@ It's written in Stet, whose pages are experimental. It has only been tried in Ch
 
 ## How to play
 
-Drag a fragment onto the stone, or tap it and then its new place, or use the buttons beside it. With a keyboard, Space picks one up, the arrows move it and Space puts it down. The reading follows as you go, even before you let go. Under the stone are Undo, Redo, Turn the stone, Start over and Hint.
+Drag a fragment onto the stone, or tap it and then its new place, or use the buttons beside it. With a keyboard, Space picks one up, the arrows move it and Space puts it down. The reading follows as you go, even before you let go. Under the stone are Undo, Redo, Turn the stone, Start over and Hint, and on a phone, Chart.
 
-The browser remembers which words you've found, how you left each stone, and what you last typed in the workshop. So a restored stone stays standing until you start it over, and the next person to use that browser can see it and your word. Two tabs on one stone follow each other. Undo goes back only as far as when you opened the stone, or another tab last changed it.
+The browser remembers which words you've found, which quarry stones you've restored or had a hint on, how you left each stone, and what you last typed in the workshop. So a restored stone stays standing until you start it over, and the next person to use that browser can see it and your word. Two tabs on one stone follow each other. Undo goes back only as far as when you opened the stone, or another tab last changed it.
 
 ## The rules
 
@@ -55,14 +55,16 @@ There are three grades, each with stones numbered 1 to 500.
 - On a hard stone, some fitting stack shows "?". A stray is in no accepted stack, each of its breaks fits a fragment that belongs, and its strokes look like any other's. The page says that there are strays, but not which.
 - `?quarry=hard-37` opens that stone. Any other value, such as `hard-037` or an empty one, says that there's no such stone. A gift in the address outranks a quarry stone, which outranks a practice stone.
 - **An address always gives the same clue and the same fragments, lying the same way,** for every player and in every later version.
+- Each quarry stone has exactly one accepted stack.
 - A quarry stone counts as restored, for good, once a move leaves an accepted stack. **That marks no other stone,** and no practice or carved stone marks it.
 - It counts as unaided if no hint was shown on it before then. **Undo, Start over, a reload or a second tab can't wipe out a hint,** and a later hint can't take "unaided" away.
+- If the browser can't save, the page says so, and hints are still given. Such a hint counts only in that tab, until it's closed or reloaded.
 - The quarry is reached from every stone, and offered when all twelve practice stones are standing. For each grade it shows how many stones are restored and how many of those unaided, and opens the lowest that's still broken. "Next stone" opens the grade's next broken one, going round to the start. Both say so when a grade is finished.
 
 ### On a phone
 
-- At 390 by 700, on every kind of stone, the reading, its verdict and the buttons under the stone stay in view, and the chart is one tap away.
-- The labels beside the stone never touch each other.
+- At 390 by 700, on every kind of stone, the reading, its verdict and the buttons under the stone stay in view, and the chart is one tap away. Under 700 pixels wide, the stone is scaled to the height that's left, a hint takes the advice's place, and "Next stone" is at the foot of the tray. A window under about 640 pixels high scrolls.
+- The labels beside the stone never touch each other, at any size. One that would is moved out to a second column.
 
 ## What's proved
 
@@ -76,6 +78,8 @@ These hold for every input. The claims are in site/src/rules, and are about call
 - Turning a fragment reverses its marks, swaps their sides, and swaps and rotates its ends. Turning it twice changes nothing.
 - A moved piece lands where it was put, and the others keep their order. No move loses, repeats or alters a piece. Turning one leaves the others alone, and turning the stone reverses the stack and turns each piece.
 - A word can be added to the progress only with an accepted stack that reads as it, and adding one forgets none. A stone is restored exactly when one of its answers is there, and the next stone is the first after it that's still broken, going round to the start.
+- Each quarry stone has an address, and no other text opens it.
+- Noting a hint or a restoration on one quarry stone changes no other. Noting a hint restores nothing. A stone that's noted as restored stays so, and is unaided exactly when no hint was noted on it first. The grade's next stone is the first after this one that's still broken, going round to the start, and there's none only when all 500 are restored. That the page notes each hint and each accepted stack, and the counts that it shows, are only tested.
 - A carved stone reads as its letters. Breaking and shuffling it never panics, and the fragments can always be turned and stacked so that they're accepted. That it's really broken and shuffled is only tested.
 - Whatever the browser has saved for a stone, the board that's made from it has each of that stone's fragments once, and no other. That they lie as they were left is only tested.
 
@@ -83,34 +87,39 @@ The proofs stop at the page. Nothing proves that it hands these rules the right 
 
 ## What's only tested
 
+- That every quarry stone can be restored, and is all that its grade promises. All 1,500 are tried, against a slow model that lists every fitting stack. So is the rule about words that come round again, and a checksum of all their clues and fragments shows that none has changed.
+- That the quarry's progress outlasts undo, a reload and a second tab, and that no practice or carved stone adds to it.
+- That at 390 by 700 the reading, its verdict and the buttons are in view, on the tallest stones of each kind, and that labels don't touch.
 - That the page says what the stone shows. One test plays five stones at random, with buttons, keys, undo and redo. After each move it reads the strokes and the outlines from the screen, and checks them against a model of the moves. Then it checks the reading, the labels, the lit letters of the chart, the marks of bad joins, acceptance and progress against them.
 - That each stone and the workshop are as they were left, after a link, a reload or a closed tab, and that the workshop never alters what's typed.
 - That the shortcuts work wherever the focus is, except in a dialog, and that no tooltip needs a mouse.
 - That from 320 to 1920 pixels wide, nothing lies over the stone's strokes or spills out of the clue, the reading or the chart.
 - The rest of the page: dragging and touch, interrupted drags, saved progress and the workshop.
 - That every answer to every practice stone can be raised, and no two stones share one.
-- That following the hints restores a practice stone or a carved one from any muddle, in at most a hint for each fragment.
+- That following the hints restores a practice, quarry or carved stone from any muddle, in at most a hint for each fragment.
 - That a typed word becomes the right letters, that its link brings it back, that a link that's cut short is refused, and that no link causes a panic.
 - That links give the puzzles that they first gave, for some 400 that were recorded, and that shuffling can give every order and turning of three fragments.
 
 ## What's checked as it runs
 
-A fragment is bare at a worn end, and a gift has 2 to 8 letters. Those are limits on their types, so wherever one isn't proved, making a value that breaks it panics. The same goes for indexes and arithmetic.
+A fragment is bare at a worn end, a gift has 2 to 8 letters, and a quarry stone's number is 1 to 500. Those are limits on their types, so wherever one isn't proved, making a value that breaks it panics. The same goes for indexes and arithmetic.
 
 ## What's been checked only by hand
 
-Every reading that a practice stone's fragments can give with their breaks fitting was listed, and none of the right length answers its clue but those that are accepted. Do that again if a stone changes. The letters' order, names, sides and counts agree with Unicode's Ogham block. The Irish words in the notes haven't been compared with a dictionary.
+Every reading that a practice stone's fragments can give with their breaks fitting was listed, and none of the right length answers its clue but those that are accepted. Do that again if a stone changes. The same was done for the quarry, but only for readings that are in a list of some 34,000 words, gathered from software manuals for want of a dictionary. That its words are everyday ones and its clues fair is only their author's judgment. The letters' order, names, sides and counts agree with Unicode's Ogham block. The Irish words in the notes haven't been compared with a dictionary.
 
 ## The code
 
 | In site/src | What it has |
 |-|-|
-| rules/ | The alphabet, fragments, stacks, the board and its saved form, hints, progress, the practice stones and carving, with no page in them |
+| rules/ | The alphabet, fragments, stacks, the board and its saved form, hints, progress, the practice stones, carving, and the quarry's words, stones and ledger, with no page in them |
 | drawing/ | The geometry of a fragment, and the pictures of stone and landscape |
 | views/ | The parts of the page, each with its styles |
 | play.stet, journey.stet | The state of one stone, and the progress through the stones |
 | wording.stet | The sentences that are built from that state |
-| keeping.tests, layout.tests | Tests of the whole page: that nothing is lost, and that all of it fits the window |
+| keeping.tests, layout.tests, quarrying.tests | Tests of the whole page: that nothing is lost, that all of it fits the window, and the quarry |
 | player.tests, onlooker.tests | How the tests play, and how they read the stone from the screen |
 
-The page uses Stet's look, extra/sortable, extra/undo, icons, and the dialog, toasts, tooltips and shortcuts widgets. It leaves extra/data_table, since the alphabet chart is a fixed grid of pictures with nothing to sort or filter, and widgets/tabs, since each stone has an address and so is chosen by a link.
+A quarry stone isn't stored. rules/quarry.stet makes it from its address, by drawing from a fixed seed until a stone passes its grade's checks. So its words, its draws and its checks must all stay as they are.
+
+The page uses Stet's look, extra/sortable, extra/undo, icons, and the dialog, toasts, tooltips and shortcuts widgets. It leaves extra/data_table, since the alphabet chart is a fixed grid of pictures and the quarry a list of three grades, with nothing to sort or filter, and widgets/tabs, since each stone has an address and so is chosen by a link.
