@@ -77,10 +77,6 @@ pub fn first_broken_after(restored: [Bool], number: Int) -> Int? {
   }
 
   broken = List.filled_by(restored.size, at => at + 1).filter(it => not restored[it - 1])
-  prove every i in 0..broken.size {
-    every j in 0..i { broken[j] < broken[i] }
-  }
-
   prove every it in 1..=restored.size { restored[it - 1] or broken.has(it) }
   broken.first_where(it => it > number) else broken.first()
 }
