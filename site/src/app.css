@@ -34,7 +34,7 @@ h1 { margin: 0; font-size: 1.55rem; font-weight: 500; letter-spacing: 0.01em }
   h1 { font-size: min(1.25rem, 4.6vw) }
   .actions { gap: 2px }
   .actions button { height: 34px; min-height: 0; padding-inline: 9px }
-  .lost { margin-inline: 10px }
+  .lost { box-sizing: border-box; width: calc(100% - 20px) }
 
   /* The buttons' words are kept for screen readers. */
   .actions span {
