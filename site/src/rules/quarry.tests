@@ -77,7 +77,7 @@ fn expect_as_promised(grade: Grade, puzzle: Puzzle) {
   belonging = slabs.filter(slab => accepted.any(stack => stack.any(it => it.at == slab.at)))
   strays = slabs.filter(slab => not belonging.has(slab))
 
-  expect not accepted.is_empty()
+  expect accepted.size == 1
   expect match grade {
     :easy => word.size is 3 | 4 and slabs.size is 3 | 4 and strays.is_empty()
     :middling => word.size is 5 | 6 and slabs.size is 5 | 6 and strays.is_empty()
