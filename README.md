@@ -11,6 +11,10 @@ There are twelve practice stones, whose inscriptions are made up and spell Engli
 
 It's written in Stet, whose pages are experimental. It has only been tried in Chromium.
 
+## A question for the owner
+
+- **May a word that's carved close keep a blank between two letters with the same kind of stroke?** The ticket for longer names says that a word of 9 or 10 letters has no blanks between them. But like strokes in a row are one letter, so Christina would read QRISTINA, and Bernadette BERNADE?E, and neither stone could be restored. So today a blank stays between two such letters, and nowhere else.
+
 ## How to play
 
 Drag a fragment onto the stone, or tap it and then its new place, or use the buttons beside it. With a keyboard, Space picks one up, the arrows move it and Space puts it down. The reading follows as you go, even before you let go. Under the stone are Undo, Redo, Turn the stone, Start over and Hint, and on a phone, Chart.
@@ -32,9 +36,12 @@ The brief left these open, and they're now settled:
 - An accepted stack needn't use every fragment, or have a worn end at either end.
 - Each clue has a list of answers, and two of the stones have two.
 - NG is one letter, but N followed by G spells the same word. A clue counts English letters, so there NG is two: SONG says "4 letters" and reads as three.
-- The alphabet is the original twenty letters, so a carved word can't have J, K, P, V, W, X or Y. It has 2 to 8 ogham letters, and NG is one of those. So the workshop takes "strangers" and "singinging", whose clues say 9 and 10 letters, and refuses the name Ng as too short.
+- The alphabet is the original twenty letters, so a carved word can't have J, K, P, V, W, X or Y. It has 2 to 10 ogham letters, and NG is one of those. So the workshop takes "strengthens", whose clue says 11 letters, and refuses the name Ng as too short. A longer word is kept in its field and gets no link, and a link that holds one is refused as broken.
+- **Every word of 2 to 10 of the chart's letters, with a clue that the workshop takes, gets a link.**
+- A word of up to 8 ogham letters is carved with a blank between each letter and the next. One of 9 or 10 is carved close, with a blank only between two letters that have the same kind of stroke. The workshop's preview shows the word as it will be carved.
+- **A carved stone reads as its word, and can always be restored.** It's broken into seven fragments at most.
 - A carved stone's clue has at most 100 characters. A longer one is kept in its field, and gets no link.
-- A link always gives the same puzzle, so a change to how stones break must leave the links that have been sent alone. It hides its word from a glance, and no more.
+- **A link always gives the same puzzle,** so a change to how stones break must leave the links that have been sent alone. It hides its word from a glance, and no more.
 - A link has no checksum. One that's cut short is refused, but one with a wrong character may give another word under the same clue.
 - A carved stone is shuffled once, so it may arrive in order and the right way up.
 - A practice stone counts as restored, for good, once a move leaves an accepted stack. Holding the last fragment in place isn't enough, and a carved stone never counts.
