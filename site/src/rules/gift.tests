@@ -82,6 +82,13 @@ test "a link that has been sent still gives the puzzle that it gave then" {
       "wave .///.o wave, wave //// wave, horns .>>> wave, worn .<<<<. wave, "
         + "wave .///// horns, wave /.oooo wave, worn .>>>>. wave",
     ),
+    (
+      "TANGERINE",
+      "A small orange.",
+      "VEFOR0VSSU5FOkEgc21hbGwgb3JhbmdlLgo",
+      "wave .///.o wave, dale ////. wave, wave oooo. worn, wave .ooooo wave, "
+        + "wave .>>>. worn, hill /.oooo wave, wave .<<<<< wave",
+    ),
   )
 
   puzzle = (from_code(code) else panic("the link was refused")).puzzle()
