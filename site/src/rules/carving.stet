@@ -40,20 +40,30 @@ pub fn text_of(letters: [Letter]) -> Text {
   letters.map(letter => letter.text).join("")
 }
 
-// An unbroken stone, with a blank before and after each letter.
+// A longer word is carved close, so that its stone isn't needlessly tall. Links and the quarry rely
+// on this number.
+const longest_spaced_word = 8
+
+// An unbroken stone, with a blank at each end.
 pub fn carve(letters: [Letter]) -> Fragment {
   claim inscription(result.marks) == text_of(letters) and not has_six_in_a_row(result.marks)
-  claim result.marks.size > 2 * letters.size
+  claim result.marks.size > letters.size
+  claim if letters.size <= 8 { result.marks.size > 2 * letters.size }
 
+  is_spaced = letters.size <= longest_spaced_word
   var marks: List<Mark> = [:blank]
   for at, letter in letters {
-    invariant marks.last() == :blank and marks.size > 2 * at and not has_six_in_a_row(marks)
+    invariant marks.last() == :blank or (at < letters.size and marks.last() != letters[at].mark)
+    invariant marks.size > (if is_spaced { 2 * at } else { at }) and not has_six_in_a_row(marks)
     invariant inscription(marks) == letters[..at].flat_map(it => it.text.bytes)
 
     spec below = marks.size
     marks.grow_by(letter.strokes, letter.mark)
     proof a_run_adds_its_text(marks, below, letter.mark)
-    marks.push(:blank)
+
+    // Even a close word needs a blank between like strokes, or they'd be read as one letter.
+    is_last = at == letters.size - 1
+    if is_spaced or is_last or letters[at + 1].mark == letter.mark { marks.push(:blank) }
   }
 
   Fragment { bottom: :worn, marks, top: :worn }
