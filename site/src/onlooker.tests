@@ -11,10 +11,14 @@ pub fn from_the_ground(tab: BrowserTab, selector: Str) -> List<BoundingBox> {
   boxes
 }
 
-// The strokes on each stacked fragment, with a dot wherever there's room for another.
-pub fn strokes_by_fragment(tab: BrowserTab) -> List<Text> {
-  cuts = from_the_ground(tab, ".stone .cut")
-  from_the_ground(tab, ".stone .fragment").map(fragment => {
+pub fn strokes_by_fragment(tab: BrowserTab) -> List<Text> { strokes_in(tab, ".stone") }
+
+pub fn previewed_strokes(tab: BrowserTab) -> Text { strokes_in(tab, ".preview").join("") }
+
+// The strokes on each fragment in a part of the page, with a dot wherever there's room for another.
+fn strokes_in(tab: BrowserTab, part: Str) -> List<Text> {
+  cuts = from_the_ground(tab, "{part} .cut")
+  from_the_ground(tab, "{part} .fragment").map(fragment => {
     // A picture is 200 units wide, and strokes are 20 apart.
     unit = fragment.width / 200.0
     var strokes = "", reached = fragment.y + fragment.height

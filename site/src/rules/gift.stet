@@ -9,7 +9,7 @@ import ./puzzle { Puzzle }
 import ./stack { is_right }
 
 // A longer word would make a stone too tall to see.
-pub const longest_word = 8
+pub const longest_word = 10
 pub const longest_clue = 100
 
 pub type Gift { letters: List<Letter>, clue: Text } where 2 <= letters.size <= longest_word

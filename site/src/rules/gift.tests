@@ -13,17 +13,18 @@ test "a gift that can't be carved says why" {
   expect Gift("kate", "A name") fails Flaw.no_such_letter('k')
   expect Gift("a b", "A name") fails Flaw.no_such_letter(' ')
   expect Gift("ng", "A letter") fails Flaw.too_short
-  expect Gift("abcdefghi", "Letters") fails Flaw.too_long
+  expect Gift("salamanders", "Lizards") fails Flaw.too_long
   expect Gift("cat", "  ") fails Flaw.no_clue
   expect Gift("cat", "é".repeat(101)) fails Flaw.clue_too_long
-  expect Gift("abcdefgh", "é".repeat(100)).letters.size == 8
+  expect Gift("salamander", "é".repeat(100)).letters.size == 10
 }
 
 test "NG counts as one of a gift's letters, but as two in its answer" {
   expect Gift("strangers", "Who?").letters.size == 8
   expect Gift("singinging", "What?").puzzle().answers == ["SINGINGING"]
-  expect Gift("ngngngngngngngng", "Eight").letters.size == 8
-  expect Gift("ngngngngngngngnga", "Nine") fails Flaw.too_long
+  expect Gift("strengthens", "What?").letters.size == 10
+  expect Gift("ng".repeat(10), "Ten").letters.size == 10
+  expect Gift("ng".repeat(10) + "a", "Eleven") fails Flaw.too_long
 }
 
 test "a carved stone reads as its word" (letters: List<Letter>) {
@@ -33,6 +34,7 @@ test "a carved stone reads as its word" (letters: List<Letter>) {
 fn can_be_restored(gift: Gift) -> Bool {
   puzzle = gift.puzzle()
   solver.finish([], Board(puzzle.fragments).tray, puzzle.answers) is not none
+    and puzzle.fragments.size <= 7
     and puzzle.fragments.all(fragment => fragment.marks.size >= 2)
 }
 
@@ -40,6 +42,19 @@ test "every gift can be restored" (gift: Gift) { expect can_be_restored(gift) }
 
 test "so can the smallest, the tallest and the most repetitive" {
   expect can_be_restored(Gift(each("ab", "nqrinqri", "iiiiiiii", "aaaaaaaa"), "A clue"))
+}
+
+test "and the smallest, the tallest and the most repetitive of those that are carved close" {
+  word = each("ababababa", "iiiiiiiiii", "nqrinqrinq", "aaaaaaaaaa", "mgmgmgmgmg", "ng".repeat(10))
+  expect can_be_restored(Gift(word, "A clue"))
+}
+
+test "every word of 9 or 10 letters gets a link, to a stone that can be restored" (seed: u32) {
+  var rng = random.new(seed)
+  letters = List.filled_by(9 + rng.below(2), _ => Letter.all[rng.below(20)])
+  word = text_of(letters)
+  gift = from_code(Gift(word, "A clue").code()) else panic("the link was refused")
+  expect gift.puzzle().answers == [word] and can_be_restored(gift)
 }
 
 test "a link brings back its gift" (letters: List<Letter>, clue: Text) {
@@ -98,7 +113,7 @@ test "a link that has been sent still gives the puzzle that it gave then" {
 }
 
 // A few links could miss a small change, such as to the odds that a fragment is turned.
-test "so do 400 more, of every length" {
+test "so do 400 more, of every length up to 8" {
   var puzzles = ""
   for number in 0..400 {
     letters = List.filled_by(2 + number % 7, at => Letter.all[(number + at * (number / 20)) % 20])
@@ -108,4 +123,17 @@ test "so do 400 more, of every length" {
 
   expect codec.hex(sha256.sha256(puzzles))
     == "bf8e189bd3135cedec9274c6bc8f0b840654662a87c9ecd4ad90bcd5313c8ae5"
+}
+
+// These were recorded when the workshop first took such words.
+test "and 400 of 9 or 10 letters" {
+  var puzzles = ""
+  for number in 0..400 {
+    letters = List.filled_by(9 + number % 2, at => Letter.all[(number + at * (number / 20)) % 20])
+    gift = Gift { letters, clue: "Clue {number}" }
+    puzzles.add("{gift.code()} {gift.puzzle().fragments.map(notation).join(", ")}\n")
+  }
+
+  expect codec.hex(sha256.sha256(puzzles))
+    == "974d385742d66e10f525aedcd6cbafb571a784cbe88dcf763f7aff25feb8068c"
 }

@@ -50,7 +50,21 @@ test "it restores any carved stone too" (gift: Gift, muddle: List<(u8, Bool)>) {
 
 // Their fragments look alike, or are the same upside down, so they can be raised in many ways.
 test "and those that are the most repetitive" {
-  word = each("aa", "mmm", "bhbh", "aaaaaaaa", "iiiiiiii", "rrrrrrrr", "nqnqnqnq", "singinging")
+  word = each(
+    "aa",
+    "mmm",
+    "bhbh",
+    "aaaaaaaa",
+    "iiiiiiii",
+    "rrrrrrrr",
+    "nqnqnqnq",
+    "singinging",
+    "bhbhbhbhb",
+    "iiiiiiiiii",
+    "iririririr",
+    "nqnqnqnqnq",
+    "tftftftftf",
+  )
   var rng = random.new(1)
   for round in 0..40 {
     muddle = List.filled_by(rng.below(20), _ => (u8(rng.below(49)), rng.below(2) == 0))

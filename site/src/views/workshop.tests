@@ -1,5 +1,6 @@
 import test_tabs { BrowserTab, css, open_blank_tab, open_tab }
-import ../player { is_restored, reading, stacked }
+import ../onlooker { previewed_strokes }
+import ../player { is_restored, loose, raise, reading, stacked }
 
 with test_tabs
 
@@ -65,18 +66,72 @@ test "the workshop counts NG as one letter, and the clue counts it as two" {
   expect tab.texts(css(".riddle")) == ["La la la 10 letters"]
 }
 
+fn link_of(tab: BrowserTab) -> Text { "/?{tab.value("Link").cut('?').1 else ""}" }
+
+fn previewed(tab: BrowserTab) -> Text { tab.texts(css(".preview text")).join(" ") }
+
+test "a name of nine letters is carved close, and a friend can restore it" {
+  tab = carve_word("Geraldine", "A girl's name.")
+  expect previewed(tab) == "G E R A L D I N E" and tab.count(css(".preview .cut")) == 30
+  expect previewed_strokes(tab) == ".//oooo/////o>><<ooooo>>>>>oooo."
+
+  friend = open_tab(link_of(tab), browser: "friend")
+  expect friend.texts(css(".riddle")) == ["A girl's name. 9 letters"]
+  follow_hints(friend)
+  expect reading(friend) == "G E R A L D I N E" and is_restored(friend)
+}
+
+test "so is one with like strokes in neighboring letters, which a blank keeps apart" {
+  tab = carve_word("Bernadette", "Another name.")
+  expect previewed(tab) == "B E R N A D E T T E"
+  expect previewed_strokes(tab) == ".>oooo/////>>>>>o<<oooo<<<.<<<oooo."
+  tab.click("Try it yourself")
+  follow_hints(tab)
+  expect reading(tab) == "B E R N A D E T T E" and is_restored(tab)
+}
+
+test "a word of ten letters opens as the same seven fragments in two browsers" {
+  tab = carve_word("salamander", "It looks like a lizard.")
+  expect tab.count(css(".preview .cut")) == 26
+  expect previewed_strokes(tab) == ".>>>>o>>o/o>>>>><<oooo/////."
+
+  (one, other) = (open_tab(link_of(tab), browser: "one"), open_tab(link_of(tab), browser: "other"))
+  expect one.texts(css(".riddle")) == ["It looks like a lizard. 10 letters"]
+  expect loose(one) == "1 2 3 4 5 6 7"
+  expect one.texts(css(".piece > .sr-only")) == other.texts(css(".piece > .sr-only"))
+}
+
+test "the preview closes up at the ninth ogham letter, and that stone is kept like any other" {
+  tab = carve_word("tangerine", "A small orange.")
+  expect previewed_strokes(tab) == ".<<<.o.///.oooo./////.ooooo.>>>>>.oooo."
+  expect link_of(tab) == "/?gift=VEFOR0VSSU5FOkEgc21hbGwgb3JhbmdlLgo"
+
+  tab.type("Word", "tangerines")
+  expect previewed(tab) == "T A NG E R I N E S" and tab.count(css(".preview .cut")) == 34
+  expect previewed_strokes(tab) == ".<<<o///oooo/////ooooo>>>>>oooo>>>>."
+
+  tab.click("Try it yourself")
+  expect tab.texts(css(".riddle")) == ["A small orange. 10 letters"]
+  raise(tab, [3, -5])
+  left_as = tab.texts(css(".piece > .sr-only"))
+  tab.reload()
+  expect stacked(tab) == "3 5" and tab.texts(css(".piece > .sr-only")) == left_as
+}
+
 test "each mistake is explained, and there's no link until it's mended" {
   (typed_word, typed_clue, message) = each(
-    ("", "", "Type a word of 2 to 8 letters."),
+    ("", "", "Type a word of 2 to 10 letters."),
+    ("a", "", "Type a word of 2 to 10 letters."),
     ("Kate", "Her", "These twenty letters have no K. Try C in its place."),
     ("my cat", "It", "These twenty letters have no Y. Try I in its place."),
     ("a cat", "It", "Use a single word, with only the letters on the chart."),
-    ("abcdefghi", "Nine", "A stone has room for only 8 letters."),
+    ("salamanders", "Lizards", "A stone has room for only 10 letters."),
     ("cat", " ", "Now write a clue to it."),
   )
 
   tab = carve_word(typed_word, typed_clue)
   expect tab.texts(css(".flaw")) == [message] and not tab.is_visible("Copy link")
+  expect tab.value("Word") == typed_word
 }
 
 test "a pasted clue that's too long is kept whole, and the workshop says that it's too long" {
@@ -96,7 +151,7 @@ test "the workshop never alters what's typed, and a link has all of the clue or 
   character = each("x", "é", "ᚁ", "😺")
   tab = carve_word("", "")
   friend = open_blank_tab(browser: "friend")
-  for count in [1, 8, 9, 50, 51, 100, 101, 1000] {
+  for count in [1, 8, 9, 10, 11, 50, 51, 100, 101, 1000] {
     typed = character.repeat(count)
     tab.type("Word", typed)
     expect tab.value("Word") == typed
@@ -105,7 +160,7 @@ test "the workshop never alters what's typed, and a link has all of the clue or 
     tab.type("Clue", typed)
     expect tab.value("Clue") == typed and tab.is_visible("Copy link") == (count <= 100)
     if count > 100 { continue }
-    friend.visit("/?{tab.value("Link").cut('?').1 else ""}")
+    friend.visit(link_of(tab))
     expect friend.texts(css(".riddle")) == ["{typed} 3 letters"]
   }
 }
@@ -125,4 +180,10 @@ test "a damaged link says so, and offers a way on" {
   tab = open_tab("/?gift=Q0FUOkl0")
   tab.click("Try a practice stone")
   expect tab.is_visible("Three Pieces")
+}
+
+test "a link that holds SALAMANDERS, which is too long, is refused as broken" {
+  tab = open_tab("/?gift=U0FMQU1BTkRFUlM6VGhleSBsb29rIGxpa2UgbGl6YXJkcy4K")
+  expect tab.has_text(css("main"), "This link is broken past mending.")
+  expect tab.count(css(".piece")) == 0
 }
