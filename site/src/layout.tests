@@ -91,7 +91,10 @@ test "at any size, nothing lies over a stroke, a label or a fragment's buttons" 
 }
 
 fn expect_labels_apart(tab: BrowserTab) {
-  labels = tab.bounding_boxes(css(".stone .bracket text"))
+  expect_apart(tab.bounding_boxes(css(".stone .bracket text")))
+}
+
+fn expect_apart(labels: [BoundingBox]) {
   for at, label in labels {
     expect labels[..at].filter(other => other.overlaps(label)) == []
   }
@@ -203,4 +206,23 @@ test "on a phone, a finger can still drag a fragment onto the stone" {
   tab.finger_up()
   expect_all_in_view(tab)
   expect stacked(tab) == "7"
+}
+
+// A close word can have short letters side by side, and so a second column of labels.
+test "the preview's labels stay inside it, and apart" {
+  set_time_limit(120s)
+  tab = open_tab("/")
+  tab.click("Carve your own")
+  for word in ["amamamama", "salamander", "iiiiiiiiii"] {
+    tab.type("Word", word)
+    for (width, height) in [(320, 568), (390, 700), (1280, 800)] {
+      tab.resize(width, height)
+      wait(1s)
+      preview = tab.bounding_box(css(".preview"))
+      labels = tab.bounding_boxes(css(".preview text"))
+      expect labels.size == word.size
+      expect labels.all(label => is_within_sides(label, preview, 0.0) and label.y >= preview.y)
+      expect_apart(labels)
+    }
+  }
 }

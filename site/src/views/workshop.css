@@ -16,6 +16,9 @@ p { margin: 0; color: var(--mist) }
 
 .preview > div { position: relative; width: min(62%, 200 * 370px / var(--height)) }
 
+/* This leaves room for a second column of labels. */
+.crowded > div { max-width: 54% }
+
 @media (width < 560px) {
   .bench { grid-template-columns: 84px minmax(0, 1fr); gap: 12px }
 }

@@ -5,6 +5,7 @@ import json { Json }
 import storage
 import widgets/dialog
 import widgets/toasts
+import ../drawing/margin { brackets }
 import ../drawing/shapes
 import ../drawing/stone { FragmentPicture }
 import ../rules/carving { carve, letters_of }
@@ -69,8 +70,9 @@ pub view Workshop(on.close) {
 
 view Preview(letters: List<Letter>) {
   live stone = carve(letters)
+  live has_outer_labels = brackets([@stone], 0).any(bracket => bracket.is_label_outer)
 
-  <div class="preview" style.--height={shapes.height(@stone)}>
+  <div class="preview" class.crowded={@has_outer_labels} style.--height={shapes.height(@stone)}>
     <div><FragmentPicture fragment={@stone}/><Annotations stack={[@stone]} position={0}/></div>
   </div>
 }
