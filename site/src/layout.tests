@@ -75,6 +75,7 @@ test "at any size, nothing lies over a stroke, a label or a fragment's buttons" 
     ("stone=11", [1, 2, 3, 4, 5, 6, 7]),
     ("quarry=hard-488", [1, 2, 3, 4, 5, 6, 7]),
     ("gift={Gift("nqrinqri", "A clue").code()}", [1, 2, 3, 4, 5, 6, 7]),
+    ("gift={Gift("iiiiiiiiii", "A clue").code()}", [1, 2, 3, 4, 5, 6, 7]),
   )
 
   tab = open_tab("/?{query}")
@@ -162,12 +163,12 @@ test "on a phone, the reading and the buttons are in view, and the chart is one 
   expect tab.count(css(".sheet")) == 0 and stacked(tab) == "6 4 2" and reading(tab) == "S A B H O"
 }
 
-// Hard 488 is as tall as any quarry stone, and can show the most letters. The gift has the longest
-// clue there can be.
+// Hard 488 is as tall as any quarry stone, and can show the most letters. The gifts are the tallest
+// that are spaced and close, and have the longest clue there can be.
 test "they stay in view on every kind of stone, with all its fragments stacked and a hint" {
   set_time_limit(120s)
-  gift = Gift("nqrinqri", "W".repeat(100))
-  tab = open_phone(each("stone=12", "quarry=hard-37", "quarry=hard-488", "gift={gift.code()}"))
+  gifts = ["nqrinqri", "iiiiiiiiii"].map(word => "gift={Gift(word, "W".repeat(100)).code()}")
+  tab = open_phone(each("stone=12", "quarry=hard-37", "quarry=hard-488", gifts[0], gifts[1]))
   expect_all_in_view(tab)
   raise(tab, [1, 2, 3, 4, 5, 6, 7])
   tab.click("Hint")
@@ -187,6 +188,34 @@ test "and when the stone is restored, along with the way on" {
   raise(tab, moves)
   expect is_restored(tab) and tab.is_visible("Next stone")
   expect_all_in_view(tab)
+}
+
+test "a restored stone of ten letters is all in view too, with its labels apart" {
+  set_time_limit(120s)
+  gift = Gift("salamander", "It looks like a lizard.")
+  tab = open_phone("gift={gift.code()}")
+  raise(tab, moves_for(gift.puzzle()))
+  expect reading(tab) == "S A L A M A N D E R" and is_restored(tab)
+  expect verdict(tab) == "The breaks fit, and the word answers the clue."
+  expect_all_in_view(tab)
+  expect_labels_apart(tab)
+}
+
+// This was the widest reading in a search of some 60,000 stacks of ten-letter stones.
+test "a very long reading stays in its panel, and doesn't move the stone" {
+  set_time_limit(120s)
+  tab = open_phone("gift={Gift("ngzqngngcngngngng", "A clue").code()}")
+  field = tab.bounding_box(css(".field"))
+  raise(tab, [7, 1, -6, 2, 5, 4, -3])
+  expect reading(tab) == "NG F G G H NG M L NG NG M NG T NG M"
+  expect_all_in_view(tab)
+  expect tab.bounding_box(css(".field")) == field
+  for (width, height) in windows {
+    tab.resize(width, height)
+    wait(1s)
+    desk = tab.bounding_box(css(".desk"))
+    expect tab.bounding_boxes(css(".letters li")).all(box => is_within_sides(box, desk, 8.0))
+  }
 }
 
 test "a long verdict stays in view, and doesn't move the stone" {

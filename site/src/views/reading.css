@@ -56,7 +56,9 @@
     height: 28px;
     padding-inline: 1px;
     border-radius: 5px;
-    font-size: min(1.15rem, 4.4vw);
+
+    /* The last limit fits the longest readings. The panel's and tiles' margins take up to 106px. */
+    font-size: min(1.15rem, 4.4vw, (100vw - 106px) / 0.85 / var(--characters));
   }
 
   .verdict { min-height: 2lh; font-size: 0.8rem; line-height: 1.15 }

@@ -1,6 +1,7 @@
 // What the stone says as it stands.
 import ../play { play }
 import ../rules/board { fragments_of }
+import ../rules/ogham { spell }
 import ../rules/puzzle { Puzzle }
 import ../wording { describe_stack }
 
@@ -8,7 +9,7 @@ pub view Reading(game: play, puzzle: Puzzle) {
   <section class="reading" data-verdict={game.verdict.name}>
     <h2>"The stone reads"</h2>
     <div role="status">
-      <ol class="letters">
+      <ol class="letters" style.--characters={max(1, spell(game.groups).size)}>
         for at, group in game.groups key at {
           // A new key replays the animation when a letter changes.
           <li key={group.text()} class.unreadable={group.letter() is none}>{group.text()}</li>
