@@ -50,12 +50,22 @@ pub fn carve(letters: [Letter]) -> Fragment {
   claim result.marks.size > letters.size
   claim if letters.size <= 8 { result.marks.size > 2 * letters.size }
 
+  // A short word has one blank after each letter, and a long one has no blank that it could spare.
+  claim if letters.size <= 8 { result.marks == spaced(letters) }
+  claim if letters.size > 8 { has_only_needed_blanks(result.marks) }
+
   is_spaced = letters.size <= longest_spaced_word
   var marks: List<Mark> = [:blank]
   for at, letter in letters {
     invariant marks.last() == :blank or (at < letters.size and marks.last() != letters[at].mark)
     invariant marks.size > (if is_spaced { 2 * at } else { at }) and not has_six_in_a_row(marks)
     invariant inscription(marks) == letters[..at].flat_map(it => it.text.bytes)
+    invariant is_spaced or has_only_needed_blanks(marks)
+    invariant if not is_spaced and 0 < at < letters.size and marks.last() == :blank {
+      marks[marks.size - 2] == letters[at].mark
+    }
+
+    invariant at > 0 or marks.size == 1
 
     spec below = marks.size
     marks.grow_by(letter.strokes, letter.mark)
@@ -69,11 +79,23 @@ pub fn carve(letters: [Letter]) -> Fragment {
   Fragment { bottom: :worn, marks, top: :worn }
 }
 
+spec fn spaced(letters: [Letter]) -> [Mark] {
+  [Mark.blank] + letters.flat_map(letter => List.filled(letter.strokes, letter.mark) + [Mark.blank])
+}
+
+// Whether each blank, apart from those at the ends, is all that parts two like strokes.
+spec fn has_only_needed_blanks(marks: [Mark]) -> Bool {
+  every at in 1..marks.size - 1 {
+    if marks[at] == :blank { marks[at - 1] != :blank and marks[at - 1] == marks[at + 1] }
+  }
+}
+
 const most_fragments = 7
 
 // Breaks a stone into fragments of about four steps, with no regard for its letters.
 pub fn shatter(stone: Fragment, edit rng: random.Rng) -> List<Fragment> {
   require stone.marks.size >= 4
+  claim result.size <= 7
   claim breaks_fit(result) and assembled(result) == stone.marks
 
   // With only a few shapes, some breaks fit in more than one place.

@@ -17,6 +17,12 @@ pub type Gift { letters: List<Letter>, clue: Text } where 2 <= letters.size <= l
 pub type Flaw = no_such_letter(Char) | too_short | too_long | no_clue | clue_too_long
 
 pub fn Gift.new(word: Str, clue: Str) -> Gift {
+  // No word of the right length is turned away, whatever its letters are.
+  claim if letters_of(word) returns typed {
+    succeeds == (2 <= typed.size <= 10 and 1 <= unicode.trim(clue).char_count() <= 100)
+      and (if succeeds { result.letters == typed })
+  }
+
   letters = letters_of(word) catch missing { fail Flaw.no_such_letter(missing.character) }
   if letters.size < 2 { fail Flaw.too_short }
   if letters.size > longest_word { fail Flaw.too_long }
@@ -40,6 +46,7 @@ pub fn from_code(code: Str) -> Gift? {
 pub fn Gift.puzzle(self) -> Puzzle {
   claim never panics
   claim result.answers == [text_of(@letters)] and result.clue == @clue
+  claim result.fragments.size <= 7
 
   // Nobody is sent a stone that can't be restored.
   claim any stack: List<Fragment> {
