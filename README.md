@@ -87,7 +87,9 @@ These hold for every input. The claims are in site/src/rules, and are about call
 - A word can be added to the progress only with an accepted stack that reads as it, and adding one forgets none. A stone is restored exactly when one of its answers is there, and the next stone is the first after it that's still broken, going round to the start.
 - Each quarry stone has an address, and no other text opens it.
 - Noting a hint or a restoration on one quarry stone changes no other. Noting a hint restores nothing. A stone that's noted as restored stays so, and is unaided exactly when no hint was noted on it first. The grade's next stone is the first after this one that's still broken, going round to the start, and there's none only when all 500 are restored. That the page notes each hint and each accepted stack, and the counts that it shows, are only tested.
-- A carved stone reads as its letters. Breaking and shuffling it never panics, and the fragments can always be turned and stacked so that they're accepted. That it's really broken and shuffled is only tested.
+- Once a typed word has been turned into letters, it's taken exactly when it has 2 to 10 of them and its clue, trimmed, has 1 to 100 characters. Turning it into letters, and its link, are only tested.
+- A word of up to 8 letters is carved with one blank between each letter and the next. In a longer one, each blank but those at the ends is all that parts two like strokes.
+- A carved stone reads as its letters. Breaking and shuffling it never panics, and gives at most seven fragments, which can always be turned and stacked so that they're accepted. That it's really broken and shuffled is only tested.
 - Whatever the browser has saved for a stone, the board that's made from it has each of that stone's fragments once, and no other. That they lie as they were left is only tested.
 
 The proofs stop at the page. Nothing proves that it hands these rules the right stack, answers or place, or that it draws what they return. Progress that's read back from the browser is taken on trust.
@@ -104,12 +106,13 @@ The proofs stop at the page. Nothing proves that it hands these rules the right 
 - The rest of the page: dragging and touch, interrupted drags, saved progress and the workshop.
 - That every answer to every practice stone can be raised, and no two stones share one.
 - That following the hints restores a practice, quarry or carved stone from any muddle, in at most a hint for each fragment.
+- That the workshop's preview shows the strokes that will be carved, with its labels inside it.
 - That a typed word becomes the right letters, that its link brings it back, that a link that's cut short is refused, and that no link causes a panic.
-- That links give the puzzles that they first gave, for some 400 that were recorded, and that shuffling can give every order and turning of three fragments.
+- That links give the puzzles that they first gave, for some 800 that were recorded, and that shuffling can give every order and turning of three fragments.
 
 ## What's checked as it runs
 
-A fragment is bare at a worn end, a gift has 2 to 8 letters, and a quarry stone's number is 1 to 500. Those are limits on their types, so wherever one isn't proved, making a value that breaks it panics. The same goes for indexes and arithmetic.
+A fragment is bare at a worn end, a gift has 2 to 10 letters, and a quarry stone's number is 1 to 500. Those are limits on their types, so wherever one isn't proved, making a value that breaks it panics. The same goes for indexes and arithmetic.
 
 ## What's been checked only by hand
 
