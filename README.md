@@ -77,22 +77,35 @@ There are three grades, each with stones numbered 1 to 500.
 
 These hold for every input. The claims are in site/src/rules, and are about calls that return.
 
+**The proofs cover the rules, and not the page that uses them.** They don't show that a drag, a tap or a key moves a fragment to the place that you meant, that the page records each hint and each restored stone, or that it draws and counts what the rules return. Progress that's read back from the browser is taken on trust.
+
+Reading a stone:
+
 - A stack's reading is exactly what its strokes spell, from bottom to top, wherever the joins fall. That's claimed against inscription.stet, which states the rule and the alphabet a second time.
 - Every stroke is in exactly one group, the groups run from the bottom up, and each is a whole run of like strokes.
-- A group is "?" exactly when it has more than five strokes. Otherwise it's the one letter that has that kind and number of strokes, and only then is that letter found on the stone.
+- A group is "?" exactly when it has more than five strokes. Otherwise it's the one letter that has that kind and number of strokes. A letter counts as being on the stone exactly when some group reads as it.
 - A stack is accepted exactly when all its joins fit, it has no six like strokes in a row, and its reading is one of the answers. The count of joins that don't fit is exact.
-- Two fragments fit exactly when both ends are breaks with the same profile, and a join that fits still does upside down.
-- Turning a fragment reverses its marks, swaps their sides, and swaps and rotates its ends. Turning it twice changes nothing.
-- A moved piece lands where it was put, and the others keep their order. No move loses, repeats or alters a piece. Turning one leaves the others alone, and turning the stone reverses the stack and turns each piece.
-- A word can be added to the progress only with an accepted stack that reads as it, and adding one forgets none. A stone is restored exactly when one of its answers is there, and the next stone is the first after it that's still broken, going round to the start.
-- Each quarry stone has an address, and no other text opens it.
-- Noting a hint or a restoration on one quarry stone changes no other. Noting a hint restores nothing. A stone that's noted as restored stays so, and is unaided exactly when no hint was noted on it first. The grade's next stone is the first after this one that's still broken, going round to the start, and there's none only when all 500 are restored. That the page notes each hint and each accepted stack, and the counts that it shows, are only tested.
-- Once a typed word has been turned into letters, it's taken exactly when it has 2 to 10 of them and its clue, trimmed, has 1 to 100 characters. Turning it into letters, and its link, are only tested.
-- A word of up to 8 letters is carved with one blank between each letter and the next. In a longer one, each blank but those at the ends is all that parts two like strokes.
-- A carved stone reads as its letters. Breaking and shuffling it never panics, and gives at most seven fragments, which can always be turned and stacked so that they're accepted. That it's really broken and shuffled is only tested.
-- Whatever the browser has saved for a stone, the board that's made from it has each of that stone's fragments once, and no other. That they lie as they were left is only tested.
+- Two fragments fit exactly when the ends that meet are breaks of the same shape, and a join that fits still does upside down.
 
-The proofs stop at the page. Nothing proves that it hands these rules the right stack, answers or place, or that it draws what they return. Progress that's read back from the browser is taken on trust.
+Moving fragments:
+
+- Turning a fragment reverses its strokes, swaps their sides, and swaps and rotates its ends. Turning it twice changes nothing.
+- Given a position in the stack or the tray, a move puts the fragment there, and the others keep their order. No move loses, repeats or alters a fragment.
+- Turning one fragment leaves the others alone. Turning the stone reverses the stack and turns each fragment in it.
+- Whatever the browser has saved for a stone, it opens with each of its own fragments once, and no other. That they lie as they were left is only tested.
+
+Progress:
+
+- A word is recorded as found only with an accepted stack that reads as it, and recording one forgets none. A practice stone is restored exactly when one of its answers has been found.
+- Recording a hint or a restoration on one quarry stone changes no other, and a hint restores nothing. Once it's recorded as restored it stays so, and it's unaided exactly when no hint was recorded on it first.
+- The next stone, among the practice stones or in a grade, is the first after this one that's still broken, going round to the start. There's none only when all of them are restored.
+- Each quarry stone has an address, and no other text opens it.
+
+Carving:
+
+- A word is taken exactly when it has 2 to 10 ogham letters, and its clue has 1 to 100 characters, not counting spaces at its ends. Turning what's typed into ogham letters, and making and reading the link, are only tested.
+- A word of up to 8 ogham letters is carved with one blank between each letter and the next. A longer one has a blank between two letters only if they have the same kind of stroke, and then just one.
+- A carved stone reads as its letters. Breaking and shuffling it never panics, and gives at most seven fragments, which can always be turned and stacked so that they're accepted. That it's really broken and shuffled is only tested.
 
 ## What's only tested
 
@@ -103,7 +116,7 @@ The proofs stop at the page. Nothing proves that it hands these rules the right 
 - That each stone and the workshop are as they were left, after a link, a reload or a closed tab, and that the workshop never alters what's typed.
 - That the shortcuts work wherever the focus is, except in a dialog, and that no tooltip needs a mouse.
 - That from 320 to 1920 pixels wide, nothing lies over the stone's strokes or spills out of the clue, the reading or the chart.
-- The rest of the page: dragging and touch, interrupted drags, saved progress and the workshop.
+- The rest of the page: dragging and touch, interrupted drags, saved progress and the workshop. Tapping a fragment and then its new place is tested only with nothing yet stacked.
 - That every answer to every practice stone can be raised, and no two stones share one.
 - That following the hints restores a practice, quarry or carved stone from any muddle, in at most a hint for each fragment.
 - That the workshop's preview shows the strokes that will be carved, with its labels inside it.
