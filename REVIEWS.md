@@ -24,3 +24,34 @@ All of this was in Chromium, on the released site, apart from the listing of sta
 - Every fitting stack of all 1,512 stones, listed by that model. Each quarry stone has just one that's accepted. No other fair answer to a clue was seen among the readings of up to five letters. Longer ones were only compared with a short list of guesses.
 - The ticket's words, the tallest and most repetitive words, and clues of 100 characters, each restored at 390 by 700 and reloaded. Accents, punctuation and editing the middle of a word in the workshop. Odd and damaged addresses.
 - Undo, Turn the stone, Hint and another tab's Start over while a fragment is held. Double clicks, Back with a dialog open, coming back to a stone that another tab had restored, and storage that's full or blocked.
+
+## 2027-01-09, at aa13b54
+
+This looked where the review above didn't. Its bug is still open.
+
+### Bug: in a laptop's window, the stone shakes under a held fragment, which then lands by chance
+
+- **Input.** In a window of 1536 by 730, with a mouse and ordinary scrollbars, open `?stone=12`. Press "Put on top" for fragments 1, 2, 3, 4 and 5. Drag fragment 6 to the join between 3 and 4, at (680, 475), and hold it still.
+- **The right answer.** The stone and the reading stay still, and the same drag always ends in the same place. README.md says that the reading follows "even before you let go", which is of use only if it shows what the drop will give.
+- **What it did.** On every frame, for all of the 10 seconds that it was held, the stone jumped 30 pixels up or down, the scrollbar came or went, and the reading flipped between U M U U M D O G and U M E M A A D O G. In ten identical drags, fragment 6 landed under fragment 3 six times, and above it four times.
+
+It happened in each of seven drags on stone 12 at that size, at one or two joins each, over about 30 pixels of height. One of those was the last fragment, still upside down, held over an otherwise right stone. The drag above also shook at 1536 by 725, 1536 by 735 and 1440 by 750. At 1366 by 650 and 1280 by 720, or with scrollbars that take no room, it flips each time the mouse moves a pixel sideways. It wasn't seen at 1536 by 765, 1280 by 800, 1920 by 950 or 390 by 700.
+
+The stone jumps after a click too. At 1366 by 650, with 1 to 6 stacked, click "Turn over" on fragment 5. The button moves out from under the mouse, so a second click doesn't turn it back.
+
+### For the owner to decide
+
+- **On a phone held sideways, Hint can seem to do nothing, and still costs "unaided".** At 844 by 340, open `?quarry=easy-1`, scroll down to Hint and tap it. The hint and its lit fragment are both above the window, and the stone is recorded as hinted. The hint's words are out of view at 844 by 390 and 932 by 430 too. README.md says only that a short window scrolls.
+- **At 1024 by 768, the reading and its verdict are below the window.** Once the stone is restored, the bar with "Next stone" also covers Undo, Start over and the rest, until the page is scrolled.
+- **After a fragment is tapped, the other fragments' buttons put it down.** On stone 12, stack 6, 2 and 5, tap fragment 1, and then tap "Take off" beside fragment 2. Fragment 2 stays, and fragment 1 joins the stone.
+- **In a light high-contrast theme, the chart's strokes are almost invisible,** since they stay chalk white and its panel turns white.
+
+### What was tried, and found right
+
+All of this was in Chromium, on the released site.
+
+- Dragging to each join with a mouse and a finger, moving by the keys, canceling, a second finger, and turning the phone during a drag. Shortcuts with a capital letter, a Russian layout and other modifiers.
+- Whether each button can be hit, on 13 stones at eight sizes from 320 to 1366 pixels wide, when fresh, fully stacked and restored. Only the "Next stone" bar covered any. No tooltip took a click.
+- The site in a subfolder, as index.html, in a folder with spaces and an accent, and over plain HTTP, with the workshop's link opened from each.
+- Coming Back from another site after a second tab had played on. Typing with an input method and dead keys. Clues in Chinese, Hebrew, emoji and markup. Large text and reduced motion.
+- All 1,500 quarry stones in one tab. Each opened within 0.2 seconds and gave a hint, and all 1,500 hints were saved.
