@@ -11,10 +11,6 @@ There are twelve practice stones, whose inscriptions are made up and spell Engli
 
 It's written in Stet, whose pages are experimental. It has only been tried in Chromium.
 
-## A question for the owner
-
-- **May a word that's carved close keep a blank between two letters with the same kind of stroke?** The ticket for longer names says that a word of 9 or 10 letters has no blanks between them. But like strokes in a row are one letter, so Christina would read QRISTINA, and Bernadette BERNADE?E, and neither stone could be restored. So today a blank stays between two such letters, and nowhere else.
-
 ## How to play
 
 Drag a fragment onto the stone, or tap it and then its new place, or use the buttons beside it. With a keyboard, Space picks one up, the arrows move it and Space puts it down. The reading follows as you go, even before you let go. Under the stone are Undo, Redo, Turn the stone, Start over and Hint, and on a phone, Chart.
@@ -38,7 +34,7 @@ The brief left these open, and they're now settled:
 - NG is one letter, but N followed by G spells the same word. A clue counts English letters, so there NG is two: SONG says "4 letters" and reads as three.
 - The alphabet is the original twenty letters, so a carved word can't have J, K, P, V, W, X or Y. It has 2 to 10 ogham letters, and NG is one of those. So the workshop takes "strengthens", whose clue says 11 letters, and refuses the name Ng as too short. A longer word is kept in its field and gets no link, and a link that holds one is refused as broken.
 - **Every word of 2 to 10 of the chart's letters, with a clue that the workshop takes, gets a link.**
-- A word of up to 8 ogham letters is carved with a blank between each letter and the next. One of 9 or 10 is carved close, with a blank only between two letters that have the same kind of stroke. The workshop's preview shows the word as it will be carved.
+- A word of up to 8 ogham letters is carved with a blank between each letter and the next. One of 9 or 10 is carved close, with a blank between two letters that have the same kind of stroke, which would otherwise merge, and nowhere else. The workshop's preview shows the word as it will be carved.
 - **A carved stone reads as its word, and can always be restored.** It's broken into seven fragments at most.
 - A carved stone's clue has at most 100 characters. A longer one is kept in its field, and gets no link.
 - **A link always gives the same puzzle,** so a change to how stones break must leave the links that have been sent alone. It hides its word from a glance, and no more.
@@ -72,6 +68,11 @@ There are three grades, each with stones numbered 1 to 500.
 
 - At 390 by 700, on every kind of stone, the reading, its verdict and the buttons under the stone stay in view, and the chart is one tap away. Under 700 pixels wide, the stone is scaled to the height that's left, a hint takes the advice's place, and "Next stone" is at the foot of the tray. A window under about 640 pixels high scrolls.
 - The labels beside the stone never touch each other, at any size. One that would is moved out to a second column.
+
+## Limits
+
+- On a tablet on its side, as at 1024 by 768, the reading may be below the window.
+- High-contrast themes aren't catered for. In a light one, the chart's strokes are almost invisible.
 
 ## What's proved
 
