@@ -1,7 +1,7 @@
 // These measure the page in windows of several sizes.
-import test_tabs { BoundingBox, BrowserTab, css, open_blank_tab, open_tab, wait }
+import test_tabs { BoundingBox, BrowserTab, css, open_tab, wait }
 import ./player {
-  is_restored, moves_for, quarry_stone, raise, reading, solutions, stacked, verdict,
+  is_restored, moves_for, open_window, quarry_stone, raise, reading, solutions, stacked, verdict,
 }
 import ./rules/gift { Gift }
 
@@ -140,12 +140,7 @@ fn expect_all_in_view(tab: BrowserTab) {
   }
 }
 
-fn open_phone(query: Str) -> BrowserTab {
-  tab = open_blank_tab()
-  tab.resize(390, 700)
-  tab.visit("/?{query}")
-  tab
-}
+fn open_phone(query: Str) -> BrowserTab { open_window(query, 390, 700) }
 
 test "on a phone, the reading and the buttons are in view, and the chart is one tap away" {
   tab = open_phone("stone=11")

@@ -1,5 +1,5 @@
 // The steps that page tests share.
-import test_tabs { BrowserTab, css }
+import test_tabs { BrowserTab, css, open_blank_tab, wait }
 import ./rules/board { Board }
 import ./rules/grades { Address }
 import ./rules/puzzle { Puzzle }
@@ -21,6 +21,13 @@ pub const solutions: List<(List<Int>, Text)> = [
   ([-6, -4, -1, 7, 3], "S A L M O N"),
   ([-6, -2, 5, -7, 1, 3, -4], "M E M O R I A L"),
 ]
+
+pub fn open_window(query: Str, width: Int, height: Int) -> BrowserTab {
+  tab = open_blank_tab()
+  tab.resize(width, height)
+  tab.visit("/?{query}")
+  tab
+}
 
 // Puts these fragments on top in turn. A negative number is one that's turned over first.
 pub fn raise(tab: BrowserTab, numbers: [Int]) {
@@ -51,6 +58,34 @@ pub fn hold_over(tab: BrowserTab, number: Int, target: Str, y: F64) {
   tab.point_at("Move fragment {number}", 60.0, 15.0)
   tab.pointer_down()
   tab.point_at(target, 60.0, y)
+}
+
+pub type Pointer = finger | mouse
+
+// Taps at this height in the window, in line with the middle of the target.
+pub fn tap_at(tab: BrowserTab, pointer: Pointer, target: Str, y: F64) {
+  box = tab.bounding_box(target)
+  field = tab.bounding_box(css(".field"))
+  (across, down) = (box.x + box.width / 2.0 - field.x, y - field.y)
+  match pointer {
+    :finger => {
+      tab.finger_down(css(".field"), across, down)
+      tab.finger_up()
+    }
+    :mouse => {
+      tab.point_at(css(".field"), across, down)
+      tab.pointer_down()
+      tab.pointer_up()
+    }
+  }
+
+  wait(600ms)
+}
+
+// Taps a control this far down it, where 0 is its top and 1 is its foot.
+pub fn tap_on(tab: BrowserTab, pointer: Pointer, target: Str, depth: F64 = 0.5) {
+  box = tab.bounding_box(target)
+  tap_at(tab, pointer, target, box.y + box.height * depth)
 }
 
 pub fn is_restored(tab: BrowserTab) -> Bool { tab.count(css(".sun-up")) == 1 }

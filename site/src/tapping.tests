@@ -1,0 +1,47 @@
+// What a second tap does, once a first has picked a fragment up.
+import test_tabs { BrowserTab, css, wait }
+import ./player {
+  Pointer, is_restored, open_window, raise, reading, stacked, tap_at, tap_on, verdict,
+}
+
+with test_tabs
+
+// A finger is on a phone, and a mouse on a laptop.
+fn open_stacked(pointer: Pointer, stone: Int, moves: [Int]) -> BrowserTab {
+  (width, height) = if pointer == :finger { (390, 700) } else { (1280, 800) }
+  tab = open_window("stone={stone}", width, height)
+  raise(tab, moves)
+  wait(1s)
+  tab
+}
+
+fn top_of_stone(tab: BrowserTab) -> F64 { tab.bounding_boxes(css(".stone .fragment"))[0].y }
+
+test "a tap on the sky puts a fragment on top, whether it was loose or stacked" {
+  set_time_limit(120s)
+  pointer = each(Pointer.finger, Pointer.mouse)
+  tab = open_stacked(pointer, 1, each([2, 1][..], [2, 3, 1][..]))
+  tap_on(tab, pointer, "Move fragment 3")
+  tap_at(tab, pointer, "Move fragment 1", top_of_stone(tab) - 60.0)
+  expect stacked(tab) == "2 1 3" and reading(tab) == "S U N" and is_restored(tab)
+}
+
+test "a tap on the lower half of the lowest fragment puts another under it" {
+  set_time_limit(120s)
+  pointer = each(Pointer.finger, Pointer.mouse)
+  tab = open_stacked(pointer, 1, [1, 3])
+  tap_on(tab, pointer, "Move fragment 2")
+  tap_on(tab, pointer, "Move fragment 1", depth: 0.75)
+  expect stacked(tab) == "2 1 3" and is_restored(tab)
+}
+
+test "a tap on either side of a join puts a fragment in that join" {
+  set_time_limit(120s)
+  pointer = each(Pointer.finger, Pointer.mouse)
+  (number, depth) = each((1, 0.25), (3, 0.75))
+  tab = open_stacked(pointer, 1, [1, 3])
+  tap_on(tab, pointer, "Move fragment 2")
+  tap_on(tab, pointer, "Move fragment {number}", depth: depth)
+  expect stacked(tab) == "1 2 3" and reading(tab) == "U S N"
+  expect verdict(tab) == "2 joins don't fit."
+}
