@@ -45,3 +45,40 @@ test "a tap on either side of a join puts a fragment in that join" {
   expect stacked(tab) == "1 2 3" and reading(tab) == "U S N"
   expect verdict(tab) == "2 joins don't fit."
 }
+
+fn numbers(pieces: [Int]) -> Text { pieces.map(number => "{number}").join(" ") }
+
+// The fragments differ in height, and bad joins hold them apart. Each tap on one is near its
+// middle.
+test "any fragment, loose or stacked, lands at any place on the stone that's tapped" {
+  set_time_limit(5m)
+  pointer = each(Pointer.finger, Pointer.mouse)
+  stack = [1, 4, 3]
+  tab = open_stacked(pointer, 12, stack)
+  for held in [1, 4, 3, 6] {
+    others = stack.filter(number => number != held)
+
+    // These are the halves of the other fragments from the ground up, and then the sky.
+    for half in 0..=2 * others.size {
+      sky = top_of_stone(tab) - 30.0
+      tap_on(tab, pointer, "Move fragment {held}")
+      if others.get(half / 2) is some(other) {
+        tap_on(
+          tab,
+          pointer,
+          "Move fragment {other}",
+          depth: if half % 2 == 0 { 0.56 } else { 0.44 },
+        )
+      } else {
+        tap_at(tab, pointer, css(".foot"), sky)
+      }
+
+      below = (half + 1) / 2
+      expected = others[..below] + [held] + others[below..]
+      expect stacked(tab) == numbers(expected) and tab.count(css(".lifted")) == 0
+      if expected != stack { tab.press("ctrl+z") }
+      wait(600ms)
+      expect stacked(tab) == numbers(stack)
+    }
+  }
+}
