@@ -42,6 +42,10 @@ The brief left these open, and they're now settled:
 - A carved stone is shuffled once, so it may arrive in order and the right way up.
 - A practice stone counts as restored, for good, once a move leaves an accepted stack. Holding the last fragment in place isn't enough, and a carved stone never counts.
 
+### Moving fragments
+
+- **A fragment lands where it's put.** Once a loose or stacked fragment has been tapped, a tap above the stone puts it on top. A tap on the upper half of another stacked fragment puts it just above that one, and on the lower half, just under it. A tap beside the stone goes by its height in the same way.
+
 ### The quarry
 
 There are three grades, each with stones numbered 1 to 500.
@@ -117,7 +121,8 @@ Carving:
 - That each stone and the workshop are as they were left, after a link, a reload or a closed tab, and that the workshop never alters what's typed.
 - That the shortcuts work wherever the focus is, except in a dialog, and that no tooltip needs a mouse.
 - That from 320 to 1920 pixels wide, nothing lies over the stone's strokes or spills out of the clue, the reading or the chart.
-- The rest of the page: dragging and touch, interrupted drags, saved progress and the workshop. Tapping a fragment and then its new place is tested only with nothing yet stacked.
+- That a tapped fragment lands where the second tap was. With three stacked, each of those and a loose one is tapped into every place, by a finger and by a mouse.
+- The rest of the page: dragging and touch, interrupted drags, saved progress and the workshop.
 - That every answer to every practice stone can be raised, and no two stones share one.
 - That following the hints restores a practice, quarry or carved stone from any muddle, in at most a hint for each fragment.
 - That the workshop's preview shows the strokes that will be carved, with its labels inside it.
@@ -141,9 +146,9 @@ Every reading that a practice stone's fragments can give with their breaks fitti
 | views/ | The parts of the page, each with its styles |
 | play.stet, journey.stet | The state of one stone, and the progress through the stones |
 | wording.stet | The sentences that are built from that state |
-| keeping.tests, layout.tests, quarrying.tests | Tests of the whole page: that nothing is lost, that all of it fits the window, and the quarry |
+| keeping.tests, layout.tests, quarrying.tests, tapping.tests | Tests of the whole page: that nothing is lost, that all of it fits the window, the quarry, and what a second tap does |
 | player.tests, onlooker.tests | How the tests play, and how they read the stone from the screen |
 
 A quarry stone isn't stored. rules/quarry.stet makes it from its address, by drawing from a fixed seed until a stone passes its grade's checks. So its words, its draws and its checks must all stay as they are.
 
-The page uses Stet's look, extra/sortable, extra/undo, icons, and the dialog, toasts, tooltips and shortcuts widgets. It leaves extra/data_table, since the alphabet chart is a fixed grid of pictures and the quarry a list of three grades, with nothing to sort or filter, and widgets/tabs, since each stone has an address and so is chosen by a link.
+The page uses Stet's look, extra/sortable, extra/undo, icons, and the dialog, toasts, tooltips and shortcuts widgets. It leaves extra/data_table, since the alphabet chart is a fixed grid of pictures and the quarry a list of three grades, with nothing to sort or filter, and widgets/tabs, since each stone has an address and so is chosen by a link. extra/sortable has its own idea of where a second tap puts a row, which doesn't suit a stone, so views/second_tap.stet hears that tap first.

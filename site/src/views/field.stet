@@ -9,6 +9,7 @@ import ../play { play, stack_list, tray_list }
 import ../rules/board { Piece, fragments_of }
 import ../wording { describe_fragment, describe_hint }
 import ./annotations { Annotations }
+import ./second_tap { second_tap }
 
 // `children` go on the grass, under the stone.
 pub view Field(game: play, children: view()) {
@@ -19,8 +20,11 @@ pub view Field(game: play, children: view()) {
     piece => shapes.height(piece.fragment) + lift_under(game.board.stack, piece.number)
   )
 
+  live taps = second_tap(game)
+
   <div
     class="field"
+    on.mount={@taps.listen()}
     class.restored={game.is_restored}
     style.--full-height={@full_height}
     style.--tallest={max(@full_height, @stack_height)}
@@ -61,6 +65,7 @@ view PieceRow(game: play, piece: Piece, is_stacked: Bool) {
   live position = game.shown.find_where(other => other.number == @number)
 
   <div
+    id="piece-{@number}"
     class="piece"
     class.hinted={game.hint?.subject() == @number}
     style.--lift={lift_under(game.board.stack, @number)}
