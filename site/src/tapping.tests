@@ -1,7 +1,7 @@
 // What a second tap does, once a first has picked a fragment up.
 import test_tabs { BrowserTab, css, wait }
 import ./player {
-  Pointer, is_restored, open_window, raise, reading, stacked, tap_at, tap_on, verdict,
+  Pointer, is_restored, loose, open_window, raise, reading, stacked, tap_at, tap_on, verdict,
 }
 
 with test_tabs
@@ -80,5 +80,25 @@ test "any fragment, loose or stacked, lands at any place on the stone that's tap
       wait(600ms)
       expect stacked(tab) == numbers(stack)
     }
+  }
+}
+
+test "another fragment's button does what it says, and the tapped one is let go" {
+  set_time_limit(120s)
+  pointer = each(Pointer.finger, Pointer.mouse)
+  tab = open_stacked(pointer, 12, [6, 2, 5])
+  for (button, stack, tray, letters) in [
+    ("Take fragment 2 off", "6 5", "1 3 4 7 2", "O M O G"),
+    ("Turn fragment 2 over", "6 2 5", "1 3 4 7", "O M O M O G"),
+    ("Put fragment 3 on top", "6 2 5 3", "1 4 7", "O M M E G A A"),
+  ] {
+    tap_on(tab, pointer, "Move fragment 1")
+    expect tab.texts(css(".lifted .number")) == ["1"]
+    tap_on(tab, pointer, button)
+    expect stacked(tab) == stack and loose(tab) == tray and reading(tab) == letters
+    expect tab.count(css(".lifted")) == 0
+    tab.click("Undo")
+    wait(600ms)
+    expect stacked(tab) == "6 2 5" and loose(tab) == "1 3 4 7" and reading(tab) == "O M M E G"
   }
 }
