@@ -102,3 +102,39 @@ test "another fragment's button does what it says, and the tapped one is let go"
     expect stacked(tab) == "6 2 5" and loose(tab) == "1 3 4 7" and reading(tab) == "O M M E G"
   }
 }
+
+// Where each fragment is, which way up, and what the page says of them.
+fn look_at(tab: BrowserTab) -> List<Text> {
+  [stacked(tab), loose(tab)] + tab.texts(css(".piece > .sr-only, .letters li, .lifted"))
+}
+
+// A fragment that's held by the keys has also been carried to another place.
+test "whichever fragment is held, every other's buttons do just what they do with none held" {
+  set_time_limit(5m)
+  (pointer, held, is_by_keys) =
+    each((Pointer.finger, 1, false), (Pointer.mouse, 3, false), (Pointer.mouse, 1, true))
+  tab = open_stacked(pointer, 2, [3, 2])
+  before = look_at(tab)
+  for number in [1, 2, 3].filter(number => number != held) {
+    for button in ["Turn fragment {number} over", css("#send-{number}")] {
+      tap_on(tab, pointer, button)
+      with_none_held = look_at(tab)
+      tab.press("ctrl+z")
+      wait(600ms)
+
+      if is_by_keys {
+        for key in ["space", "right", "down"] { tab.press_in("Move fragment {held}", key) }
+        wait(600ms)
+      } else {
+        tap_on(tab, pointer, "Move fragment {held}")
+      }
+
+      expect tab.count(css(".lifted")) == 1
+      tap_on(tab, pointer, button)
+      expect look_at(tab) == with_none_held and with_none_held != before
+      tab.press("ctrl+z")
+      wait(600ms)
+      expect look_at(tab) == before
+    }
+  }
+}
