@@ -45,6 +45,7 @@ The brief left these open, and they're now settled:
 ### Moving fragments
 
 - **A fragment lands where it's put.** Once a loose or stacked fragment has been tapped, a tap above the stone puts it on top. A tap on the upper half of another stacked fragment puts it just above that one, and on the lower half, just under it. A tap beside the stone goes by its height in the same way.
+- **A fragment's button always does what it says.** If another fragment is held, that's let go where it was.
 
 ### The quarry
 
@@ -122,6 +123,7 @@ Carving:
 - That the shortcuts work wherever the focus is, except in a dialog, and that no tooltip needs a mouse.
 - That from 320 to 1920 pixels wide, nothing lies over the stone's strokes or spills out of the clue, the reading or the chart.
 - That a tapped fragment lands where the second tap was. With three stacked, each of those and a loose one is tapped into every place, by a finger and by a mouse.
+- That each fragment's buttons do the same whether or not another is held.
 - The rest of the page: dragging and touch, interrupted drags, saved progress and the workshop.
 - That every answer to every practice stone can be raised, and no two stones share one.
 - That following the hints restores a practice, quarry or carved stone from any muddle, in at most a hint for each fragment.

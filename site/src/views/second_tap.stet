@@ -1,6 +1,7 @@
 // What a tap does while a fragment is held. Left alone, extra/sortable gives the fragment the place
-// of whichever row was tapped, or else the last place, which on the stone is the bottom. It has no
-// call that puts a row down, so this hears the tap first, and passes it on to the right element.
+// of whichever row was tapped, even on a button, or else the last place, which on the stone is the
+// bottom. It has no call that puts a row down or lets it go, so this hears the tap first, and
+// clicks the element that has the right effect.
 import browser
 import ../play { play, stack_list }
 
@@ -11,7 +12,10 @@ pub helper second_tap(game: play) {
     held = game.sorter.planned?.id else return
     target = click.target_element else return
 
-    // A click that no pointer made has no height, and those that are passed on are among them.
+    // With nothing held, the click goes on to the button.
+    if target.closest(".piece button") is not none { return let_go() }
+
+    // A click that no pointer made has no height, and this file's own are among those.
     is_aimed = click.detail > 0 and target.closest(".lifted") is none
     if is_aimed and target.closest(".stone .sortable") is not none {
       click.stop_propagation()
