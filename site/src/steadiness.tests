@@ -1,0 +1,58 @@
+// The stone stays where it is, whatever it reads.
+import test_tabs { BoundingBox, BrowserTab, css, wait }
+import ./player { hold_over, open_window, raise, reading, stacked }
+
+with test_tabs
+
+// The grass round the stone's foot, which is there even while a gap is held open at the bottom.
+fn foot(tab: BrowserTab) -> BoundingBox { tab.bounding_box(css(".foot")) }
+
+fn letters(tab: BrowserTab) -> Text { tab.texts(css(".letters li")).join(" ") }
+
+test "on a laptop, the stone is still under a held fragment, which lands as the reading showed" {
+  set_time_limit(5m)
+  (width, height) = each((1366, 650), (1280, 720), (1536, 730))
+  tab = open_window("stone=12", width, height)
+  tab.set_frame_rate(10)
+  raise(tab, [1, 2, 3, 4, 5])
+  wait(1s)
+  at_rest = foot(tab)
+  field = tab.bounding_box(css(".field"))
+  top = tab.bounding_boxes(css(".stone .fragment"))[0].y
+  x = at_rest.x + at_rest.width / 2.0 - field.x
+  var y = at_rest.y + at_rest.height, readings = Set<Text>()
+  while y > top - 24.0 {
+    hold_over(tab, 6, css(".field"), y - field.y)
+    tab.point_at(css(".field"), x, y - field.y)
+    wait(1s)
+    showing = letters(tab)
+    for nudge in [1.0, 2.0, 3.0] {
+      tab.point_at(css(".field"), x + nudge, y - field.y)
+      expect foot(tab) == at_rest and letters(tab) == showing
+    }
+
+    tab.pointer_up()
+    wait(600ms)
+    expect foot(tab) == at_rest and reading(tab) == showing
+    readings.add(showing)
+    tab.press("ctrl+z")
+    wait(600ms)
+    expect stacked(tab) == "1 2 3 4 5"
+    y -= 24.0
+  }
+
+  // The fragment has been in each of its six places.
+  expect readings.size == 6
+}
+
+test "turning a fragment over doesn't move those under it" {
+  tab = open_window("stone=12", 1366, 650)
+  raise(tab, [1, 2, 3, 4, 5, 6])
+  wait(1s)
+  expect reading(tab) == "U M U A D O G O M"
+  under = tab.bounding_boxes(css(".stone .fragment"))[2..]
+  tab.click("Turn fragment 5 over")
+  wait(1s)
+  expect reading(tab) == "U M U A D G E M"
+  expect tab.bounding_boxes(css(".stone .fragment"))[2..] == under
+}
