@@ -1,6 +1,7 @@
 // The stone stays where it is, whatever it reads.
 import test_tabs { BoundingBox, BrowserTab, css, wait }
-import ./player { hold_over, open_window, raise, reading, stacked }
+import ./player { hold_over, open_window, raise, reading, solutions, stacked }
+import ./rules/gift { Gift }
 
 with test_tabs
 
@@ -55,4 +56,41 @@ test "turning a fragment over doesn't move those under it" {
   wait(1s)
   expect reading(tab) == "U M U A D G E M"
   expect tab.bounding_boxes(css(".stone .fragment"))[2..] == under
+}
+
+fn middle_of_foot(tab: BrowserTab) -> (F64, F64) {
+  box = foot(tab)
+  ((box.x + box.width / 2.0).round(), (box.y + box.height).round())
+}
+
+// These end in the widest reading under the longest clue, a long verdict, and the way on. Moves are
+// made by Undo and Redo, whose keys don't scroll the page.
+test "at any size, however the page is scrolled, no reading or verdict moves the stone's foot" {
+  set_time_limit(5m)
+  (query, moves) = each(
+    ("gift={Gift("ngzqngngcngngngng", "A clue").code()}", [7, 1, -6, 2, 5, 4, -3][..]),
+    ("gift={Gift("nqrinqri", "W".repeat(100)).code()}", [1, 2, 3, 4, 5, 6, 7][..]),
+    ("stone=8", [-5, -1, 3][..]),
+    ("stone=9", solutions[8].0[..]),
+  )
+
+  tab = open_window(query, 1280, 800)
+  tab.set_frame_rate(10)
+  raise(tab, moves)
+  steps = moves.size + moves.count(number => number < 0)
+  for (width, height) in [
+    (280, 650), (390, 700), (667, 375), (700, 900), (844, 390), (1099, 700), (1100, 500),
+    (1366, 650), (1536, 730),
+  ] {
+    tab.resize(width, height)
+    for (key, scroll) in [("ctrl+z", 5000.0), ("ctrl+shift+z", -300.0)] {
+      tab.scroll_by(css(".page"), 0.0, scroll)
+      wait(1s)
+      at_rest = middle_of_foot(tab)
+      for _ in 0..steps {
+        tab.press(key)
+        expect (width, height, middle_of_foot(tab)) == (width, height, at_rest)
+      }
+    }
+  }
 }
