@@ -79,8 +79,8 @@ test "at any size, however the page is scrolled, no reading or verdict moves the
   raise(tab, moves)
   steps = moves.size + moves.count(number => number < 0)
   for (width, height) in [
-    (280, 650), (390, 700), (667, 375), (700, 900), (844, 390), (1099, 700), (1100, 500),
-    (1366, 650), (1536, 730),
+    (240, 800), (280, 650), (390, 700), (667, 375), (700, 900), (844, 390), (1099, 700),
+    (1100, 500), (1366, 650), (1536, 730),
   ] {
     tab.resize(width, height)
     for (key, scroll) in [("ctrl+z", 5000.0), ("ctrl+shift+z", -300.0)] {
@@ -92,5 +92,33 @@ test "at any size, however the page is scrolled, no reading or verdict moves the
         expect (width, height, middle_of_foot(tab)) == (width, height, at_rest)
       }
     }
+  }
+}
+
+// Moves the pointer to a point of the window, and returns the reading that then shows.
+fn reading_at(tab: BrowserTab, x: F64, y: F64) -> Text {
+  tab.point_at(css(".page"), x, y)
+  wait(100ms)
+  letters(tab)
+}
+
+// A flicker can hide in one pixel's height, so this creeps up on each place where a reading begins.
+test "a fragment that's held just between two places keeps to one of them" {
+  set_time_limit(5m)
+  (width, height, held, joins) = each((1366, 650, 6, 5), (1280, 720, 4, 4))
+  tab = open_window("stone=12", width, height)
+  tab.set_frame_rate(10)
+  raise(tab, [1, 2, 3, 4, 5])
+  wait(1s)
+  (x, ground) = middle_of_foot(tab)
+  hold_over(tab, held, css(".page"), ground)
+  var y = ground
+  for _ in 0..joins {
+    below = reading_at(tab, x, y)
+    while reading_at(tab, x, y - 8.0) == below { y -= 8.0 }
+    expect reading_at(tab, x, y + 4.0) == below
+    while reading_at(tab, x, y) == below { y -= 1.0 }
+    above = letters(tab)
+    for nudge in [1.0, 2.0, 3.0] { expect reading_at(tab, x + nudge, y) == above }
   }
 }
