@@ -46,6 +46,7 @@ The brief left these open, and they're now settled:
 
 - **A fragment lands where it's put.** Once a loose or stacked fragment has been tapped, a tap above the stone puts it on top. A tap on the upper half of another stacked fragment puts it just above that one, and on the lower half, just under it. A tap beside the stone goes by its height in the same way.
 - **A fragment's button always does what it says.** If another fragment is held, that's let go where it was.
+- **The stone's foot stays where it is,** in any window, whatever the reading and its verdict say. In a wide window that's short, the chart scrolls within its panel to leave them room. Gaps at bad joins still open and close, and if they'd make the stone too tall, it's drawn a little smaller.
 
 ### The quarry
 
@@ -124,6 +125,7 @@ Carving:
 - That from 320 to 1920 pixels wide, nothing lies over the stone's strokes or spills out of the clue, the reading or the chart.
 - That a tapped fragment lands where the second tap was. With three stacked, each of those and a loose one is tapped into every place, by a finger and by a mouse.
 - That each fragment's buttons do the same whether or not another is held.
+- That the stone's foot stays still as the reading changes, in ten windows from 240 to 1536 pixels wide.
 - The rest of the page: dragging and touch, interrupted drags, saved progress and the workshop.
 - That every answer to every practice stone can be raised, and no two stones share one.
 - That following the hints restores a practice, quarry or carved stone from any muddle, in at most a hint for each fragment.
@@ -148,7 +150,7 @@ Every reading that a practice stone's fragments can give with their breaks fitti
 | views/ | The parts of the page, each with its styles |
 | play.stet, journey.stet | The state of one stone, and the progress through the stones |
 | wording.stet | The sentences that are built from that state |
-| keeping.tests, layout.tests, quarrying.tests, tapping.tests | Tests of the whole page: that nothing is lost, that all of it fits the window, the quarry, and what a second tap does |
+| keeping.tests, layout.tests, quarrying.tests, steadiness.tests, tapping.tests | Tests of the whole page: that nothing is lost, that all of it fits the window, the quarry, that the stone keeps still, and what a second tap does |
 | player.tests, onlooker.tests | How the tests play, and how they read the stone from the screen |
 
 A quarry stone isn't stored. rules/quarry.stet makes it from its address, by drawing from a fixed seed until a stone passes its grade's checks. So its words, its draws and its checks must all stay as they are.

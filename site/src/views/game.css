@@ -1,10 +1,10 @@
 main {
-  --field-height: max(600px, 100dvh - 68px);
+  --field-height: max(36.25rem, 100dvh - 68px);
   display: grid;
   grid-template:
     "hillside clue" auto
     "hillside desk" auto
-    "hillside chart" 1fr / minmax(0, 1fr) 392px;
+    "hillside chart" minmax(0, 1fr) / minmax(0, 1fr) 392px;
   align-items: start;
   gap: 10px;
   box-sizing: border-box;
@@ -31,6 +31,13 @@ main {
 .close { position: absolute; top: 8px; right: 8px }
 
 .onward { display: flex; flex-wrap: wrap; align-items: center; gap: 6px 12px; margin-top: 10px }
+
+/* The page has one height whatever the stone reads, or the stone would move with it. So when the
+   reading needs more room, the chart gives way and scrolls. */
+@media (width >= 1100px) {
+  main { height: var(--field-height) }
+  .chart { box-sizing: border-box; max-height: calc(100% - 20px); overflow-y: auto }
+}
 
 /* In one column, the landscape is only behind the stone. */
 @media (width < 1100px) {

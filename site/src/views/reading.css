@@ -61,5 +61,6 @@
     font-size: min(1.15rem, 4.4vw, (100vw - 106px) / 0.85 / var(--characters));
   }
 
-  .verdict { min-height: 2lh; font-size: 0.8rem; line-height: 1.15 }
+  /* The last limit fits the longest verdict in two lines. */
+  .verdict { min-height: 2lh; font-size: min(0.8rem, (100vw - 42px) / 19); line-height: 1.15 }
 }
