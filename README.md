@@ -45,6 +45,7 @@ The brief left these open, and they're now settled:
 ### Moving fragments
 
 - **A fragment lands where it's put.** Once a loose or stacked fragment has been tapped, a tap above the stone puts it on top. A tap on the upper half of another stacked fragment puts it just above that one, and on the lower half, just under it. A tap beside the stone goes by its height in the same way.
+- A dragged fragment keeps its place while it's held at one height, and letting go leaves the reading that was showing.
 - **A fragment's button always does what it says.** If another fragment is held, that's let go where it was.
 - **The stone's foot stays where it is,** in any window, whatever the reading and its verdict say. In a wide window that's short, the chart scrolls within its panel to leave them room. Gaps at bad joins still open and close, and if they'd make the stone too tall, it's drawn a little smaller.
 
@@ -125,7 +126,7 @@ Carving:
 - That from 320 to 1920 pixels wide, nothing lies over the stone's strokes or spills out of the clue, the reading or the chart.
 - That a tapped fragment lands where the second tap was. With three stacked, each of those and a loose one is tapped into every place, by a finger and by a mouse.
 - That each fragment's buttons do the same whether or not another is held.
-- That the stone's foot stays still as the reading changes, in ten windows from 240 to 1536 pixels wide.
+- That the stone's foot stays still as the reading changes, in ten windows from 240 to 1536 pixels wide. In three laptops' windows, that a held fragment keeps its place, and lands as the reading showed.
 - The rest of the page: dragging and touch, interrupted drags, saved progress and the workshop.
 - That every answer to every practice stone can be raised, and no two stones share one.
 - That following the hints restores a practice, quarry or carved stone from any muddle, in at most a hint for each fragment.
@@ -155,4 +156,4 @@ Every reading that a practice stone's fragments can give with their breaks fitti
 
 A quarry stone isn't stored. rules/quarry.stet makes it from its address, by drawing from a fixed seed until a stone passes its grade's checks. So its words, its draws and its checks must all stay as they are.
 
-The page uses Stet's look, extra/sortable, extra/undo, icons, and the dialog, toasts, tooltips and shortcuts widgets. It leaves extra/data_table, since the alphabet chart is a fixed grid of pictures and the quarry a list of three grades, with nothing to sort or filter, and widgets/tabs, since each stone has an address and so is chosen by a link. extra/sortable has its own idea of where a second tap puts a row, which doesn't suit a stone, so views/second_tap.stet hears that tap first.
+The page uses Stet's look, extra/sortable, extra/undo, icons, and the dialog, toasts, tooltips and shortcuts widgets. It leaves extra/data_table, since the alphabet chart is a fixed grid of pictures and the quarry a list of three grades, with nothing to sort or filter, and widgets/tabs, since each stone has an address and so is chosen by a link. extra/sortable expects a list that grows downward, and a stone grows upward. So views/second_tap.stet and views/drag_entry.stet steer it, by sending it events of their own.

@@ -90,6 +90,8 @@ section :global(.sortable-row:not(.lifted)) { position: relative }
 section :global(.sortable-row.lifted) { filter: drop-shadow(0 10px 12px #000a) }
 
 section :global(.sortable-gap) {
+  /* With no slack for rounding, a fragment that's held just between two places would flicker. */
+  margin-block: 1px;
   border-radius: 8px;
   background: #f3cd7a28;
   outline: 2px dashed #f3cd7a90;

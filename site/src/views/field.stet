@@ -9,6 +9,7 @@ import ../play { play, stack_list, tray_list }
 import ../rules/board { Piece, fragments_of }
 import ../wording { describe_fragment, describe_hint }
 import ./annotations { Annotations }
+import ./drag_entry { drag_entry }
 import ./second_tap { second_tap }
 
 // `children` go on the grass, under the stone.
@@ -21,6 +22,7 @@ pub view Field(game: play, children: view()) {
   )
 
   live taps = second_tap(game)
+  live entry = drag_entry(game)
 
   <div
     class="field"
