@@ -100,3 +100,13 @@ pub fn reading(tab: BrowserTab) -> Text {
 pub fn verdict(tab: BrowserTab) -> Text { tab.texts(css(".verdict")).join(" ") }
 
 pub fn hint(tab: BrowserTab) -> Text { tab.texts(css(".hint p")).join("") }
+
+// The hint is wholly in a window of this size, with nothing over it.
+pub fn expect_hint_in_view(tab: BrowserTab, width: Int, height: Int) {
+  wait(1s)
+  box = tab.bounding_box(css(".hint p"))
+  expect 0.0 <= box.x and box.x + box.width <= F64(width)
+  expect 0.0 <= box.y and box.y + box.height <= F64(height)
+  others = tab.bounding_boxes(css("header, .desk, .toolbar, .onward, #notices"))
+  expect others.filter(other => other.overlaps(box)) == []
+}

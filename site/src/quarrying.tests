@@ -1,7 +1,8 @@
 // Tests of the quarry, on the whole page.
-import test_tabs { BrowserTab, css, open_blank_tab, open_tab }
+import test_tabs { BrowserTab, css, open_blank_tab, open_tab, wait }
 import ./player {
-  hint, is_restored, loose, moves_for, quarry_stone, raise, reading, solutions, stacked,
+  expect_hint_in_view, hint, is_restored, loose, moves_for, open_window, quarry_stone, raise,
+  reading, solutions, stacked,
 }
 import ./rules/gift { Gift }
 import ./wording { describe_fragment }
@@ -142,6 +143,27 @@ test "undo, a reload and starting over don't wipe out a hint" {
   tab.click("Quarry")
   tab.click("Open Middling 1")
   expect tab.address() == "/?quarry=middling-1"
+}
+
+test "on a phone held sideways, the hint that costs unaided is in the window" {
+  set_time_limit(120s)
+  (width, height) = each((844, 340), (844, 390), (932, 430))
+  tab = open_window("quarry=easy-1", width, height)
+  button = tab.bounding_box("Hint")
+  tab.scroll_by(css(".page"), 0.0, button.y + button.height - F64(height))
+  wait(1s)
+  tab.tap("Hint")
+  expect hint(tab) == "Fragment 1 goes at the bottom."
+  expect_hint_in_view(tab, width, height)
+  for scroll in [-5000.0, 5000.0] {
+    tab.scroll_by(css(".page"), 0.0, scroll)
+    wait(1s)
+    tab.press("h")
+    expect_hint_in_view(tab, width, height)
+  }
+
+  restore(tab, "easy-1")
+  expect counts(tab) == "1/0 0/0 0/0"
 }
 
 test "a later hint doesn't take unaided away, and the last stone leads to the first" {
