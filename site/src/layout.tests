@@ -1,7 +1,8 @@
 // These measure the page in windows of several sizes.
 import test_tabs { BoundingBox, BrowserTab, css, open_tab, wait }
 import ./player {
-  is_restored, moves_for, open_window, quarry_stone, raise, reading, solutions, stacked, verdict,
+  expect_hint_in_view, is_restored, moves_for, open_window, quarry_stone, raise, reading, solutions,
+  stacked, verdict,
 }
 import ./rules/gift { Gift }
 
@@ -64,6 +65,27 @@ test "on a phone, a hint doesn't hide the top of a tall stone" {
   wait(1s)
   hint = tab.bounding_box(css(".hint p"))
   expect tab.bounding_boxes(css(".stone .cut")).count(cut => cut.overlaps(hint)) == 0
+}
+
+// The first stone gets the longest hint that there is, and the second has the longest clue above
+// it.
+test "at any size, however the page is scrolled, a hint that's asked for is in the window" {
+  set_time_limit(5m)
+  tab = open_tab("/?{each("stone=12", "gift={Gift("nqrinqri", "W".repeat(100)).code()}")}")
+  tab.set_frame_rate(10)
+  raise(tab, [-6, 2])
+  for (width, height) in windows[..] + [(568, 260), (667, 375), (844, 340), (1280, 400)] {
+    tab.resize(width, height)
+    for scroll in [5000.0, -5000.0] {
+      tab.scroll_by(css(".page"), 0.0, scroll)
+      wait(1s)
+      tab.press("h")
+      expect_hint_in_view(tab, width, height)
+    }
+
+    tab.click("Hint")
+    expect_hint_in_view(tab, width, height)
+  }
 }
 
 // These are the tallest stones, stacked so that bad joins hold them up. The first gets the longest
