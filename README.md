@@ -68,6 +68,7 @@ There are three grades, each with stones numbered 1 to 500.
 - Each quarry stone has exactly one accepted stack.
 - A quarry stone counts as restored, for good, once a move leaves an accepted stack. **That marks no other stone,** and no practice or carved stone marks it.
 - It counts as unaided if no hint was shown on it before then. **Undo, Start over, a reload or a second tab can't wipe out a hint,** and a later hint can't take "unaided" away.
+- **A hint never costs "unaided" without being shown.** On any stone, asking for one scrolls the page, if need be, until its words are wholly in the window.
 - If the browser can't save, the page says so, and hints are still given. Such a hint counts only in that tab, until it's closed or reloaded.
 - The quarry is reached from every stone, and offered when all twelve practice stones are standing. For each grade it shows how many stones are restored and how many of those unaided, and opens the lowest that's still broken. "Next stone" opens the grade's next broken one, going round to the start. Both say so when a grade is finished.
 
@@ -119,6 +120,7 @@ Carving:
 
 - That every quarry stone can be restored, and is all that its grade promises. All 1,500 are tried, against a slow model that lists every fitting stack. So is the rule about words that come round again, and a checksum of all their clues and fragments shows that none has changed.
 - That the quarry's progress outlasts undo, a reload and a second tab, and that no practice or carved stone adds to it.
+- That a hint is wholly in the window when it's asked for, in windows of many sizes, scrolled to the top or the foot.
 - That at 390 by 700 the reading, its verdict and the buttons are in view, on the tallest stones of each kind, and that labels don't touch.
 - That the page says what the stone shows. One test plays five stones at random, with buttons, keys, undo and redo. After each move it reads the strokes and the outlines from the screen, and checks them against a model of the moves. Then it checks the reading, the labels, the lit letters of the chart, the marks of bad joins, acceptance and progress against them.
 - That each stone and the workshop are as they were left, after a link, a reload or a closed tab, and that the workshop never alters what's typed.

@@ -170,6 +170,7 @@ section :global(.lifted) :is(.buttons, .annotations) { display: none }
   place-self: start center;
   position: relative;
   z-index: 2;
+  scroll-margin-block: 8px;
   pointer-events: none;
 }
 

@@ -54,7 +54,7 @@ pub view Field(game: play, children: view()) {
       }
     </section>
     <div class="tools">children()</div>
-    <div class="hint" role="status">
+    <div id="hint" class="hint" role="status">
       if game.hint is some(hint) { <p>{describe_hint(hint)}</p> }
     </div>
   </div>

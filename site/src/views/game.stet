@@ -13,8 +13,14 @@ import ./toolbar { Toolbar }
 // The board is saved under `name`. `children` say where to go next, and are shown once the stone is
 // restored.
 pub view Game(puzzle: Puzzle, name: Str, children: view(), on.restore: Restoration, on.hint) {
-  live game = play(puzzle, name, on.restore: on.restore(value), on.hint: on.hint())
+  live game = play(puzzle, name, on.restore: on.restore(value), on.hint: show_hint())
   var is_chart_open = false
+
+  // A hint counts against the player, so it mustn't be left outside a window that scrolls.
+  fn show_hint() {
+    Window.scroll_into_view("hint")
+    on.hint()
+  }
 
   <main>
     <section class="clue panel">
