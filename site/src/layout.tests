@@ -245,6 +245,32 @@ test "a long verdict stays in view, and doesn't move the stone" {
   expect tab.bounding_box(css(".field")) == field
 }
 
+// The notice says so from inside the window, and covers nothing that matches.
+fn expect_notice_clear_of(tab: BrowserTab, selector: Str, width: Int, height: Int) {
+  wait(1s)
+  expect tab.is_visible("Your changes couldn't be saved on this device.")
+  notice = tab.bounding_box(css("#notices"))
+  expect 0.0 <= notice.x and notice.x + notice.width <= F64(width)
+  expect 0.0 <= notice.y and notice.y + notice.height <= F64(height)
+  expect tab.bounding_boxes(css(selector)).filter(box => box.overlaps(notice)) == []
+}
+
+test "on a phone that can't save, the notice hides neither the reading nor the way on" {
+  tab = open_phone("stone=1")
+  tab.set_storage_full(true)
+  raise(tab, [2])
+  tab.tap("Hint")
+  expect tab.is_visible("Fragment 1 goes on fragment 2.") and reading(tab) == "S"
+  expect_notice_clear_of(tab, ".hint p, .desk, .toolbar", 390, 700)
+  expect_all_in_view(tab)
+
+  raise(tab, [1, 3])
+  expect reading(tab) == "S U N" and tab.is_visible("Next stone")
+  expect verdict(tab) == "The breaks fit, and the word answers the clue."
+  expect_notice_clear_of(tab, ".desk, .toolbar, .onward", 390, 700)
+  expect_all_in_view(tab)
+}
+
 test "on a phone, a finger can still drag a fragment onto the stone" {
   tab = open_phone("quarry=hard-37")
   tab.finger_down("Move fragment 7", 30.0, 15.0)
