@@ -271,6 +271,29 @@ test "on a phone that can't save, the notice hides neither the reading nor the w
   expect_all_in_view(tab)
 }
 
+test "at any size, the notice covers no control and nothing that the game says" {
+  set_time_limit(5m)
+  moves = moves_for(quarry_stone("easy-1"))
+  is_finished = each(false, true)
+  tab = open_tab("/?quarry=easy-1")
+  tab.set_frame_rate(10)
+  tab.set_storage_full(true)
+  raise(tab, if is_finished { moves[..] } else { moves[..2] })
+  for (width, height) in windows[..] + [(360, 700), (667, 375), (844, 340), (1366, 650)] {
+    tab.resize(width, height)
+    if not is_finished {
+      tab.scroll_by(css(".page"), 0.0, 5000.0)
+      wait(1s)
+      tab.press("h")
+      expect_hint_in_view(tab, width, height)
+    }
+
+    tab.scroll_by(css(".page"), 0.0, -5000.0)
+    needed = ".page :is(a, button, .panel, .fragment, .hint p):not(#notices *)"
+    expect_notice_clear_of(tab, needed, width, height)
+  }
+}
+
 test "on a phone, a finger can still drag a fragment onto the stone" {
   tab = open_phone("quarry=hard-37")
   tab.finger_down("Move fragment 7", 30.0, 15.0)
