@@ -75,6 +75,7 @@ There are three grades, each with stones numbered 1 to 500.
 ### On a phone
 
 - At 390 by 700, on every kind of stone, the reading, its verdict and the buttons under the stone stay in view, and the chart is one tap away. Under 700 pixels wide, the stone is scaled to the height that's left, a hint takes the advice's place, and "Next stone" is at the foot of the tray. A window under about 640 pixels high scrolls.
+- At any size, the notice that the browser couldn't save takes the title's place until it's dismissed, so it covers none of the game. If the page is scrolled, it stays in that corner of the window, and a hint stops short of it.
 - The labels beside the stone never touch each other, at any size. One that would is moved out to a second column.
 
 ## Limits
@@ -121,6 +122,7 @@ Carving:
 - That every quarry stone can be restored, and is all that its grade promises. All 1,500 are tried, against a slow model that lists every fitting stack. So is the rule about words that come round again, and a checksum of all their clues and fragments shows that none has changed.
 - That the quarry's progress outlasts undo, a reload and a second tab, and that no practice or carved stone adds to it.
 - That a hint is wholly in the window when it's asked for, in windows of many sizes, scrolled to the top or the foot.
+- That the notice of a failed save covers no control and nothing that the game says, from 320 to 1920 pixels wide, with the page at its top.
 - That at 390 by 700 the reading, its verdict and the buttons are in view, on the tallest stones of each kind, and that labels don't touch.
 - That the page says what the stone shows. One test plays five stones at random, with buttons, keys, undo and redo. After each move it reads the strokes and the outlines from the screen, and checks them against a model of the moves. Then it checks the reading, the labels, the lit letters of the chart, the marks of bad joins, acceptance and progress against them.
 - That each stone and the workshop are as they were left, after a link, a reload or a closed tab, and that the workshop never alters what's typed.

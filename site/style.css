@@ -18,7 +18,8 @@
   --ground: 72px;
 }
 
-body { margin: 0; background: #0d1526; color: var(--chalk) }
+/* The look would leave room under the page for a notice, and so make it scroll. */
+body { margin: 0; padding: 0; background: #0d1526; color: var(--chalk) }
 
 h2 {
   margin: 0;

@@ -15,8 +15,26 @@ header {
 h1 { margin: 0; font-size: 1.55rem; font-weight: 500; letter-spacing: 0.01em }
 .actions { display: flex; gap: 6px }
 
+/* A notice, such as that a save failed, takes the title's place, where it covers nothing of use. */
+:global(#notices) {
+  inset: 3px auto auto max(4px, 50vw - 644px);
+  box-sizing: border-box;
+  width: min(250px, 100vw - 176px);
+  padding: 0 6px 0 8px;
+  border-radius: 8px;
+  font-size: min(0.8rem, 3vw);
+  line-height: 1.1;
+}
+
+:global(#notices p) { gap: 6px; margin-block: 2px }
+body:has(:global(#notices p)) h1 { opacity: 0 }
+
 .lost { max-width: 26rem; margin: 15vh auto 0; padding: 24px; text-align: center }
 .lost p { margin: 0 0 16px }
+
+@media (width >= 1100px) {
+  :global(#notices) { top: 18px }
+}
 
 @media (1100px <= width < 1200px) {
   h1 { font-size: 1.3rem }
@@ -49,4 +67,8 @@ h1 { margin: 0; font-size: 1.55rem; font-weight: 500; letter-spacing: 0.01em }
 /* A pick and a hammer look alike, so the quarry keeps its word wherever there's room. */
 @media (360px <= width < 700px) {
   .actions .kept { position: static; width: auto; height: auto; clip-path: none }
+}
+
+@media (width < 360px) {
+  :global(#notices) { width: calc(100vw - 126px); font-size: 0.7rem }
 }

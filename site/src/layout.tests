@@ -253,6 +253,9 @@ fn expect_notice_clear_of(tab: BrowserTab, selector: Str, width: Int, height: In
   expect 0.0 <= notice.x and notice.x + notice.width <= F64(width)
   expect 0.0 <= notice.y and notice.y + notice.height <= F64(height)
   expect tab.bounding_boxes(css(selector)).filter(box => box.overlaps(notice)) == []
+
+  // Nor does it lengthen the page, which could then scroll and move the stone.
+  expect tab.bounding_box(css("html")) == tab.bounding_box(css(".page"))
 }
 
 test "on a phone that can't save, the notice hides neither the reading nor the way on" {

@@ -170,8 +170,10 @@ section :global(.lifted) :is(.buttons, .annotations) { display: none }
   place-self: start center;
   position: relative;
   z-index: 2;
-  scroll-margin-block: 8px;
   pointer-events: none;
+
+  /* When it's scrolled to, it stops short of any notice at the top of the window. */
+  scroll-margin-block: 52px 8px;
 }
 
 .hint p {
