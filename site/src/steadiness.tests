@@ -1,5 +1,5 @@
 // The stone stays where it is, whatever it reads.
-import test_tabs { BoundingBox, BrowserTab, css, wait }
+import test_tabs { BoundingBox, BrowserTab, css, open_tab, wait }
 import ./player { hold_over, open_window, raise, reading, solutions, stacked }
 import ./rules/gift { Gift }
 
@@ -120,5 +120,27 @@ test "a fragment that's held just between two places keeps to one of them" {
     while reading_at(tab, x, y) == below { y -= 1.0 }
     above = letters(tab)
     for nudge in [1.0, 2.0, 3.0] { expect reading_at(tab, x + nudge, y) == above }
+  }
+}
+
+// A gap is as tall as the fragment was where it was picked up, so it may not fit the other list.
+test "the gap for a dragged fragment doesn't move the foot, over a full tray or a tall stone" {
+  set_time_limit(5m)
+  (stone, moves, held, list) =
+    each((1, [2][..], 2, ".tray"), (11, [1, 2, 3, 4, 5, 6][..], 7, ".stone"))
+  tab = open_tab("/?stone={stone}")
+  raise(tab, moves)
+  for (width, height) in [(390, 700), (1099, 900), (1366, 650)] {
+    tab.resize(width, height)
+    wait(1s)
+    (at_rest, page) = (foot(tab), tab.bounding_box(css(".page")))
+    tab.point_at("Move fragment {held}", 30.0, 15.0)
+    tab.pointer_down()
+    tab.point_at(css(list), 60.0, 200.0)
+    wait(1s)
+    expect tab.count(css("{list} .sortable-gap")) == 1
+    expect foot(tab) == at_rest and tab.bounding_box(css(".page")) == page
+    tab.press("escape")
+    tab.pointer_up()
   }
 }
