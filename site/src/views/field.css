@@ -13,7 +13,6 @@
   container-type: inline-size;
   display: grid;
   grid-template-columns: auto minmax(0, 1fr);
-  min-height: var(--field-height);
 }
 
 .tray {
@@ -188,6 +187,12 @@ section :global(.lifted) :is(.buttons, .annotations) { display: none }
 .hinted :global(.rim) { stroke: var(--gold); stroke-width: 4 }
 .hinted { filter: drop-shadow(0 0 8px #f3cd7aaa) }
 
+/* The gap for a dragged fragment may not fit its list, and mustn't stretch the field or the page. */
+@media (width >= 700px) {
+  .field { grid-template-rows: var(--field-height) }
+  .tray { overflow-y: clip }
+}
+
 @media (width < 700px) {
   .field {
     --button: 29px;
@@ -203,7 +208,6 @@ section :global(.lifted) :is(.buttons, .annotations) { display: none }
     --tray-spare-height: calc(6px + 44px);
     container-type: size;
     grid-template-rows: minmax(0, 1fr) auto;
-    min-height: 0;
   }
 
   .tray { margin-block: 0; padding: 0 4px; border-radius: 12px }
