@@ -4,7 +4,7 @@
 import browser
 import ../play { play, stack_list }
 
-pub helper drag_entry(game: play) {
+pub view DragEntry(game: play) {
   var last_move: browser.PointerEvent? = none
 
   task follow_pointer {
@@ -18,6 +18,7 @@ pub helper drag_entry(game: play) {
   task aim_again {
     run while game.sorter.is_pressed and game.sorter.planned?.to.list == stack_list
 
+    // By the next frame the gap has opened, and the move that opened it has been heard here.
     _ = await Window.next_frame()
     move = @last_move else return
     twitch = browser.PointerEvent(

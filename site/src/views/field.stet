@@ -9,8 +9,8 @@ import ../play { play, stack_list, tray_list }
 import ../rules/board { Piece, fragments_of }
 import ../wording { describe_fragment, describe_hint }
 import ./annotations { Annotations }
-import ./drag_entry { drag_entry }
-import ./second_tap { second_tap }
+import ./drag_entry { DragEntry }
+import ./second_tap { SecondTap }
 
 // `children` go on the grass, under the stone.
 pub view Field(game: play, children: view()) {
@@ -21,12 +21,8 @@ pub view Field(game: play, children: view()) {
     piece => shapes.height(piece.fragment) + lift_under(game.board.stack, piece.number)
   )
 
-  live taps = second_tap(game)
-  live entry = drag_entry(game)
-
   <div
     class="field"
-    on.mount={@taps.listen()}
     class.restored={game.is_restored}
     style.--full-height={@full_height}
     style.--tallest={max(@full_height, @stack_height)}
@@ -57,6 +53,8 @@ pub view Field(game: play, children: view()) {
     <div id="hint" class="hint" role="status">
       if game.hint is some(hint) { <p>{describe_hint(hint)}</p> }
     </div>
+    <SecondTap game={game}/>
+    <DragEntry game={game}/>
   </div>
 }
 

@@ -5,14 +5,17 @@
 import browser
 import ../play { play, stack_list }
 
-pub helper second_tap(game: play) {
-  pub fn listen() { window.on_click(click => hear(click), capture: true) }
+pub view SecondTap(game: play) {
+  task listen {
+    window.on_click(click => hear(click), capture: true)
+    await until false
+  }
 
   fn hear(click: browser.PointerEvent) {
     held = game.sorter.planned?.id else return
     target = click.target_element else return
 
-    // With nothing held, the click goes on to the button.
+    // Once the fragment has been let go, the click goes on to the button.
     if target.closest(".piece button") is not none { return let_go() }
 
     // A click that no pointer made has no height, and this file's own are among those.
