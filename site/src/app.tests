@@ -1,5 +1,6 @@
 import test_tabs { css, open_tab, wait }
-import ./player { hold_over, is_restored, loose, raise, reading, stacked, verdict }
+import ./testing/player { hold_over, is_restored, loose, raise, reading, stacked, verdict }
+import ./testing/samples { cat_query }
 
 with test_tabs
 
@@ -167,7 +168,7 @@ test "the chart names each letter in Irish, with no need for a mouse" {
 }
 
 test "whatever has a tooltip can take the keyboard's focus" {
-  tab = open_tab(each("/?stone=1", "/?gift=Q0FUOkl0IHB1cnJzLgo"))
+  tab = open_tab(each("/?stone=1", "/?{cat_query}"))
   raise(tab, [2])
   if each(none, some("How to play"), some("Quarry"), some("Carve your own")) is some(opener) {
     tab.click(opener)

@@ -1,16 +1,17 @@
 import test_tabs { css, open_blank_tab, open_tab, wait }
-import ./player { hold_over, is_restored, loose, raise, reading, solutions, stacked, verdict }
+import ./testing/player { hold_over, is_restored, loose, raise, reading, stacked, verdict }
+import ./testing/samples { moves_for_stone, saved_progress, solutions }
 
 with test_tabs
 
 test "all twelve stones can be restored, one after another" {
   set_time_limit(120s)
   tab = open_tab("/")
-  for at, (moves, word) in solutions {
+  for at, solution in solutions {
     expect tab.texts(css("nav [aria-current]")) == ["{at + 1}"]
     expect stacked(tab) == "" and not tab.is_visible("Next stone")
-    raise(tab, moves)
-    expect reading(tab) == word and is_restored(tab)
+    raise(tab, solution.moves)
+    expect reading(tab) == solution.reading and is_restored(tab)
     expect tab.count(css("nav .restored")) == at + 1
     if at < 11 { tab.click("Next stone") }
   }
@@ -30,7 +31,7 @@ test "a stone can be chosen out of order, and Back returns from it" {
   raise(tab, [2])
   tab.click("Stone 12")
   expect stacked(tab) == "" and loose(tab) == "1 2 3 4 5 6 7"
-  raise(tab, solutions[11].0)
+  raise(tab, moves_for_stone(12))
   expect tab.attribute("Next stone", "href") == "?stone=1"
   tab.back()
   expect tab.is_visible("Three Pieces") and stacked(tab) == "2" and loose(tab) == "1 3"
@@ -91,9 +92,8 @@ test "the right word isn't recorded until its joins fit, and then it is for good
 }
 
 test "progress that's already saved is read, and with every stone standing the first is opened" {
-  words = solutions.map(((_, word)) => `"` + word.replace(" ", "") + `"`)
   tab = open_blank_tab()
-  tab.store(:local, "ogham-progress", `{"words":[` + words.join(",") + "]}")
+  tab.store(:local, "ogham-progress", saved_progress(solutions))
   tab.visit("/")
   expect tab.count(css("nav .restored")) == 12 and tab.is_visible("Three Pieces")
 }

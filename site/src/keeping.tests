@@ -1,8 +1,8 @@
 // What a person has made is still there when they come back to it.
 import random
 import test_tabs { BrowserTab, css, open_blank_tab, open_tab }
-import ./player { is_restored, loose, raise, reading, stacked }
-import ./rules/gift { Gift }
+import ./testing/player { is_restored, loose, raise, reading, stacked }
+import ./testing/samples { cat_query, gift_query }
 
 with test_tabs
 
@@ -72,7 +72,7 @@ test "a stone can be played and a word carved when nothing can be saved" {
   tab.click("Carve your own")
   tab.type("Word", "cat")
   tab.type("Clue", "It purrs.")
-  expect tab.value("Link").ends_with("?gift=Q0FUOkl0IHB1cnJzLgo")
+  expect tab.value("Link").ends_with("?{cat_query}")
 }
 
 // Which fragments are where and which way up, and what the page says about them.
@@ -98,7 +98,7 @@ fn make_any_move(tab: BrowserTab, edit rng: random.Rng) {
 test "whatever was done and however it was left, each stone and the workshop are as they were" {
   set_time_limit(5m)
   addresses = ["/?stone=1", "/?stone=9"]
-    + ["It shines.", "It sets."].map(clue => "/?gift={Gift("sun", clue).code()}")
+    + ["It shines.", "It sets."].map(clue => "/?{gift_query("sun", clue: clue)}")
   var rng = random.new(each(1, 2)), tab = open_tab("/")
   var left_as = addresses.map(address => look_at(open_tab(address, browser: "newcomer")))
   var draft = ""

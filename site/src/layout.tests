@@ -1,10 +1,13 @@
 // These measure the page in windows of several sizes.
 import test_tabs { BoundingBox, BrowserTab, css, open_tab, wait }
-import ./player {
-  expect_hint_in_view, is_restored, moves_for, open_window, quarry_stone, raise, reading, solutions,
-  stacked, verdict,
-}
 import ./rules/gift { Gift }
+import ./testing/player {
+  expect_hint_in_view, is_restored, open_window, raise, reading, stacked, verdict,
+}
+import ./testing/samples {
+  gift_query, moves_for, moves_for_stone, quarry_stone, tallest_close_word, tallest_spaced_word,
+  widest_clue, widest_moves, widest_word,
+}
 
 with test_tabs
 
@@ -30,7 +33,7 @@ fn is_within_sides(box: BoundingBox, outer: BoundingBox, margin: F64) -> Bool {
 
 test "at any width, all that's in a panel stays clear of its sides" {
   set_time_limit(120s)
-  tab = open_tab("/?gift={Gift("nqrinqri", "W".repeat(100)).code()}")
+  tab = open_tab("/?{gift_query(tallest_spaced_word, clue: widest_clue)}")
   raise(tab, [1, 2, 3, 4, 5, 6, 7])
   wait(1s)
   for (width, height) in windows {
@@ -58,7 +61,7 @@ test "at any width, all that's in a panel stays clear of its sides" {
 }
 
 test "on a phone, a hint doesn't hide the top of a tall stone" {
-  tab = open_tab("/?gift={Gift("nqrinqri", "A clue").code()}")
+  tab = open_tab("/?{gift_query(tallest_spaced_word)}")
   tab.resize(390, 800)
   raise(tab, [1, 2, 3, 4, 5, 6, 7])
   tab.click("Hint")
@@ -71,7 +74,7 @@ test "on a phone, a hint doesn't hide the top of a tall stone" {
 // it.
 test "at any size, however the page is scrolled, a hint that's asked for is in the window" {
   set_time_limit(5m)
-  tab = open_tab("/?{each("stone=12", "gift={Gift("nqrinqri", "W".repeat(100)).code()}")}")
+  tab = open_tab("/?{each("stone=12", gift_query(tallest_spaced_word, clue: widest_clue))}")
   tab.set_frame_rate(10)
   raise(tab, [-6, 2])
   for (width, height) in windows[..] + [(568, 260), (667, 375), (844, 340), (1280, 400)] {
@@ -96,8 +99,8 @@ test "at any size, nothing lies over a stroke, a label or a fragment's buttons" 
     ("stone=12", [-6, 2, 1, 4, 3, 5, 7]),
     ("stone=11", [1, 2, 3, 4, 5, 6, 7]),
     ("quarry=hard-488", [1, 2, 3, 4, 5, 6, 7]),
-    ("gift={Gift("nqrinqri", "A clue").code()}", [1, 2, 3, 4, 5, 6, 7]),
-    ("gift={Gift("iiiiiiiiii", "A clue").code()}", [1, 2, 3, 4, 5, 6, 7]),
+    (gift_query(tallest_spaced_word), [1, 2, 3, 4, 5, 6, 7]),
+    (gift_query(tallest_close_word), [1, 2, 3, 4, 5, 6, 7]),
   )
 
   tab = open_tab("/?{query}")
@@ -184,7 +187,7 @@ test "on a phone, the reading and the buttons are in view, and the chart is one 
 // that are spaced and close, and have the longest clue there can be.
 test "they stay in view on every kind of stone, with all its fragments stacked and a hint" {
   set_time_limit(120s)
-  gifts = ["nqrinqri", "iiiiiiiiii"].map(word => "gift={Gift(word, "W".repeat(100)).code()}")
+  gifts = [tallest_spaced_word, tallest_close_word].map(word => gift_query(word, clue: widest_clue))
   tab = open_phone(each("stone=12", "quarry=hard-37", "quarry=hard-488", gifts[0], gifts[1]))
   expect_all_in_view(tab)
   raise(tab, [1, 2, 3, 4, 5, 6, 7])
@@ -196,7 +199,7 @@ test "they stay in view on every kind of stone, with all its fragments stacked a
 test "and when the stone is restored, along with the way on" {
   set_time_limit(120s)
   (query, moves) = each(
-    ("stone=9", solutions[8].0),
+    ("stone=9", moves_for_stone(9)),
     ("quarry=easy-1", moves_for(quarry_stone("easy-1"))),
     ("quarry=hard-488", moves_for(quarry_stone("hard-488"))),
   )
@@ -218,12 +221,11 @@ test "a restored stone of ten letters is all in view too, with its labels apart"
   expect_labels_apart(tab)
 }
 
-// This was the widest reading in a search of some 60,000 stacks of ten-letter stones.
 test "a very long reading stays in its panel, and doesn't move the stone" {
   set_time_limit(120s)
-  tab = open_phone("gift={Gift("ngzqngngcngngngng", "A clue").code()}")
+  tab = open_phone(gift_query(widest_word))
   field = tab.bounding_box(css(".field"))
-  raise(tab, [7, 1, -6, 2, 5, 4, -3])
+  raise(tab, widest_moves)
   expect reading(tab) == "NG F G G H NG M L NG NG M NG T NG M"
   expect_all_in_view(tab)
   expect tab.bounding_box(css(".field")) == field
@@ -311,7 +313,7 @@ test "the preview's labels stay inside it, and apart" {
   set_time_limit(120s)
   tab = open_tab("/")
   tab.click("Carve your own")
-  for word in ["amamamama", "salamander", "iiiiiiiiii"] {
+  for word in ["amamamama", "salamander", tallest_close_word] {
     tab.type("Word", word)
     for (width, height) in [(320, 568), (390, 700), (1280, 800)] {
       tab.resize(width, height)

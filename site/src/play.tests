@@ -1,5 +1,6 @@
 import test_tabs { css, open_tab }
-import ./player { hint, is_restored, loose, raise, reading, stacked }
+import ./testing/player { hint, is_restored, loose, raise, reading, stacked }
+import ./testing/samples { cat_query, cut_short_query }
 
 with test_tabs
 
@@ -67,7 +68,7 @@ test "the shortcuts work straight after choosing a stone, or reading about them"
 
 test "every shortcut works wherever the Tab key can put the focus" {
   set_time_limit(120s)
-  tab = open_tab(each("/?stone=1", "/?gift=Q0FUOkl0IHB1cnJzLgo"))
+  tab = open_tab(each("/?stone=1", "/?{cat_query}"))
   raise(tab, [2])
   tab.focus("Stone 1")
   var stops = 0
@@ -103,7 +104,7 @@ test "no shortcut reaches the stone from a dialog" {
 }
 
 test "a key that's pressed with no stone open does nothing to the next one" {
-  tab = open_tab("/?gift=Q0FUOkl0")
+  tab = open_tab("/?{cut_short_query}")
   tab.press("h")
   tab.click("Try a practice stone")
   expect tab.is_visible("Three Pieces") and hint(tab) == ""

@@ -1,10 +1,12 @@
 // Tests of the quarry, on the whole page.
 import test_tabs { BrowserTab, css, open_blank_tab, open_tab, wait }
-import ./player {
-  expect_hint_in_view, hint, is_restored, loose, moves_for, open_window, quarry_stone, raise,
-  reading, solutions, stacked,
-}
 import ./rules/gift { Gift }
+import ./testing/player {
+  expect_hint_in_view, hint, is_restored, loose, open_window, raise, reading, stacked,
+}
+import ./testing/samples {
+  cut_short_query, gift_query, moves_for, quarry_stone, saved_progress, solutions,
+}
 import ./wording { describe_fragment }
 
 with test_tabs
@@ -94,9 +96,9 @@ test "any other address says that there's no such stone" {
 test "a gift outranks a quarry stone, which outranks a practice stone" {
   tab = open_tab("/?stone=4&quarry=easy-2")
   expect heading(tab)[0] == "Easy 2" and tab.count(css("nav [aria-current]")) == 0
-  tab.visit("/?quarry=easy-2&gift={Gift("cat", "It purrs.").code()}&stone=4")
+  tab.visit("/?quarry=easy-2&{gift_query("cat", clue: "It purrs.")}&stone=4")
   expect heading(tab)[0] == "Carved for You"
-  tab.visit("/?quarry=easy-2&gift=Q0FUOkl0")
+  tab.visit("/?quarry=easy-2&{cut_short_query}")
   expect tab.is_visible("Try a practice stone")
   tab.click("Stone 4")
   expect tab.texts(css("nav [aria-current]")) == ["4"]
@@ -250,9 +252,8 @@ test "a finished grade says so" {
 }
 
 test "the quarry is offered once all twelve practice stones are standing" {
-  words = solutions[1..].map(((_, word)) => `"` + word.replace(" ", "") + `"`)
   tab = open_blank_tab()
-  tab.store(:local, "ogham-progress", `{"words":[` + words.join(",") + "]}")
+  tab.store(:local, "ogham-progress", saved_progress(solutions[1..]))
   tab.visit("/")
   expect tab.count(css("header .primary")) == 0
   raise(tab, [2, 1, 3])

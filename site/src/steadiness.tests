@@ -1,7 +1,9 @@
 // The stone stays where it is, whatever it reads.
 import test_tabs { BoundingBox, BrowserTab, css, open_tab, wait }
-import ./player { hold_over, open_window, raise, reading, solutions, stacked }
-import ./rules/gift { Gift }
+import ./testing/player { hold_over, open_window, raise, reading, stacked }
+import ./testing/samples {
+  gift_query, moves_for_stone, tallest_spaced_word, widest_clue, widest_moves, widest_word,
+}
 
 with test_tabs
 
@@ -68,10 +70,10 @@ fn middle_of_foot(tab: BrowserTab) -> (F64, F64) {
 test "at any size, however the page is scrolled, no reading or verdict moves the stone's foot" {
   set_time_limit(5m)
   (query, moves) = each(
-    ("gift={Gift("ngzqngngcngngngng", "A clue").code()}", [7, 1, -6, 2, 5, 4, -3][..]),
-    ("gift={Gift("nqrinqri", "W".repeat(100)).code()}", [1, 2, 3, 4, 5, 6, 7][..]),
+    (gift_query(widest_word), widest_moves[..]),
+    (gift_query(tallest_spaced_word, clue: widest_clue), [1, 2, 3, 4, 5, 6, 7][..]),
     ("stone=8", [-5, -1, 3][..]),
-    ("stone=9", solutions[8].0[..]),
+    ("stone=9", moves_for_stone(9)[..]),
   )
 
   tab = open_window(query, 1280, 800)

@@ -1,6 +1,6 @@
 // What a second tap does, once a first has picked a fragment up.
 import test_tabs { BrowserTab, css, wait }
-import ./player {
+import ./testing/player {
   Pointer, is_restored, loose, open_window, raise, reading, stacked, tap_at, tap_on, verdict,
 }
 

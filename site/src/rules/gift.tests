@@ -1,4 +1,5 @@
 import sha256
+import ../testing/samples { tallest_close_word, tallest_spaced_word }
 import ./board { Board }
 import ./fragment { notation }
 import ./solver
@@ -41,11 +42,12 @@ fn can_be_restored(gift: Gift) -> Bool {
 test "every gift can be restored" (gift: Gift) { expect can_be_restored(gift) }
 
 test "so can the smallest, the tallest and the most repetitive" {
-  expect can_be_restored(Gift(each("ab", "nqrinqri", "iiiiiiii", "aaaaaaaa"), "A clue"))
+  expect can_be_restored(Gift(each("ab", tallest_spaced_word, "iiiiiiii", "aaaaaaaa"), "A clue"))
 }
 
 test "and the smallest, the tallest and the most repetitive of those that are carved close" {
-  word = each("ababababa", "iiiiiiiiii", "nqrinqrinq", "aaaaaaaaaa", "mgmgmgmgmg", "ng".repeat(10))
+  word =
+    each("ababababa", tallest_close_word, "nqrinqrinq", "aaaaaaaaaa", "mgmgmgmgmg", "ng".repeat(10))
   expect can_be_restored(Gift(word, "A clue"))
 }
 

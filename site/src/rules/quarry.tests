@@ -2,7 +2,7 @@
 // works on its written form and uses none of the page's rules.
 import codec
 import sha256
-import ../onlooker { read_strokes }
+import ../testing/onlooker { read_strokes }
 import ./fragment { notation }
 
 // A fragment as it lies, such as "hill", ">>.o" and "saw". `at` is its position in the tray.

@@ -1,7 +1,7 @@
 // These measure the stone on the screen, and compare it with what the page says.
 import test_tabs { BrowserTab, css, open_tab, wait }
-import ../onlooker { from_the_ground, middle, symbol_of }
-import ../player { raise }
+import ../testing/onlooker { from_the_ground, middle, symbol_of }
+import ../testing/player { raise }
 
 with test_tabs
 

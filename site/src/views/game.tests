@@ -2,9 +2,11 @@
 // shows, and that stone with a plain model of the moves.
 import random
 import test_tabs { BrowserTab, css, open_tab, wait }
-import ../onlooker { bad_joins, labels, marked_joins, read_strokes, strokes_by_fragment }
-import ../player { is_restored, loose, solutions, stacked, verdict }
 import ../rules/practice { stones }
+import ../rules/puzzle { Puzzle }
+import ../testing/onlooker { bad_joins, labels, marked_joins, read_strokes, strokes_by_fragment }
+import ../testing/player { is_restored, loose, stacked, verdict }
+import ../testing/samples { moves_for_stone }
 
 with test_tabs
 
@@ -160,7 +162,7 @@ test "whatever is done to a stone, the page says what its strokes and its breaks
   for _ in 0..15 { make_and_look(random_move(model, edit rng), tab, edit model) }
 
   make_and_look(:start_over, tab, edit model)
-  for signed in solutions[stone - 1].0 {
+  for signed in moves_for_stone(stone) {
     if signed < 0 { make(:turn(-signed), tab, edit model) }
     make_and_look(:send_across(signed.abs()), tab, edit model)
   }

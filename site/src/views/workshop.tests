@@ -1,6 +1,7 @@
 import test_tabs { BrowserTab, css, open_blank_tab, open_tab }
-import ../onlooker { previewed_strokes }
-import ../player { is_restored, loose, raise, reading, stacked }
+import ../testing/onlooker { previewed_strokes }
+import ../testing/player { is_restored, loose, raise, reading, stacked }
+import ../testing/samples { cat_query, cut_short_query }
 
 with test_tabs
 
@@ -43,7 +44,7 @@ test "a friend can open the copied link, and restore the stone" {
 }
 
 test "a link that has been sent lays out the same fragments in the browser" {
-  tab = open_tab("/?gift=Q0FUOkl0IHB1cnJzLgo")
+  tab = open_tab("/?{cat_query}")
   expect tab.texts(css(".tray .piece > .sr-only")) == [
     "From the bottom: slope break, a gap, 1 notched on the edge, a gap, slope break.",
     "From the bottom: slope break, 3 to the left, a gap, worn end.",
@@ -177,7 +178,7 @@ test "closing the dialog keeps both the draft and the stone, and typing runs no 
 }
 
 test "a damaged link says so, and offers a way on" {
-  tab = open_tab("/?gift=Q0FUOkl0")
+  tab = open_tab("/?{cut_short_query}")
   tab.click("Try a practice stone")
   expect tab.is_visible("Three Pieces")
 }

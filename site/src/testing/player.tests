@@ -1,26 +1,5 @@
 // The steps that page tests share.
 import test_tabs { BrowserTab, css, open_blank_tab, wait }
-import ./rules/board { Board }
-import ./rules/grades { Address }
-import ./rules/puzzle { Puzzle }
-import ./rules/quarry { puzzle_at }
-import ./rules/solver
-
-// These were worked out by hand from practice.stet.
-pub const solutions: List<(List<Int>, Text)> = [
-  ([2, 1, 3], "S U N"),
-  ([-3, 2, -1], "B O A T"),
-  ([-2, 4, 1, 3], "R A I N"),
-  ([-4, -1, 3, 2], "S E A L"),
-  ([-3, -1, -4, -2], "D E E R"),
-  ([3, 5, -1, -4], "S O NG"),
-  ([-2, -4, -6, 1, 5], "A L D E R"),
-  ([-5, -2, 4, -1, -3], "H E R O N"),
-  ([-3, -5, 1, 4], "B O A R"),
-  ([-5, 3, 6, -1, -4], "H A Z E L"),
-  ([-6, -4, -1, 7, 3], "S A L M O N"),
-  ([-6, -2, 5, -7, 1, 3, -4], "M E M O R I A L"),
-]
 
 pub fn open_window(query: Str, width: Int, height: Int) -> BrowserTab {
   tab = open_blank_tab()
@@ -35,17 +14,6 @@ pub fn raise(tab: BrowserTab, numbers: [Int]) {
     if number < 0 { tab.click("Turn fragment {-number} over") }
     tab.click("Put fragment {number.abs()} on top")
   }
-}
-
-pub fn quarry_stone(code: Str) -> Puzzle {
-  puzzle_at(Address.from_code(code) else panic("there's no {code}"))
-}
-
-// What to give `raise`, to restore a stone whose fragments lie as they arrived.
-pub fn moves_for(puzzle: Puzzle) -> List<Int> {
-  tray = Board(puzzle.fragments).tray
-  solution = solver.finish([], tray, puzzle.answers) else panic("it can't be restored")
-  solution.map(piece => if tray.has(piece) { piece.number } else { -piece.number })
 }
 
 // The numbers on the stone, from the bottom up.
