@@ -1,5 +1,6 @@
 import test_tabs { css, open_tab, wait }
 import ./testing/player { hold_over, is_restored, loose, raise, reading, stacked, verdict }
+import ./testing/ruler { is_in_window }
 import ./testing/samples { cat_query }
 
 with test_tabs
@@ -208,8 +209,7 @@ test "on a phone, the way on is in the window as soon as the stone is restored" 
   tab = open_tab("/")
   tab.resize(390, 700)
   raise(tab, [2, 1, 3])
-  button = tab.bounding_box("Next stone")
-  expect button.y >= 0.0 and button.y + button.height <= 700.0
+  expect is_in_window(tab.bounding_box("Next stone"), 390, 700)
 }
 
 test "the page survives being used at random" {

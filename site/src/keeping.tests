@@ -1,7 +1,7 @@
 // What a person has made is still there when they come back to it.
 import random
 import test_tabs { BrowserTab, css, open_blank_tab, open_tab }
-import ./testing/player { is_restored, loose, raise, reading, stacked }
+import ./testing/player { is_restored, look_at, loose, raise, reading, stacked }
 import ./testing/samples { cat_query, gift_query }
 
 with test_tabs
@@ -73,11 +73,6 @@ test "a stone can be played and a word carved when nothing can be saved" {
   tab.type("Word", "cat")
   tab.type("Clue", "It purrs.")
   expect tab.value("Link").ends_with("?{cat_query}")
-}
-
-// Which fragments are where and which way up, and what the page says about them.
-fn look_at(tab: BrowserTab) -> List<Text> {
-  [stacked(tab), loose(tab)] + tab.texts(css(".piece > .sr-only, .letters li, .verdict"))
 }
 
 fn make_any_move(tab: BrowserTab, edit rng: random.Rng) {

@@ -1,8 +1,10 @@
 // These measure the page in windows of several sizes.
-import test_tabs { BoundingBox, BrowserTab, css, open_tab, wait }
+import test_tabs { BrowserTab, css, open_tab, wait }
 import ./rules/gift { Gift }
-import ./testing/player {
-  expect_hint_in_view, is_restored, open_window, raise, reading, stacked, verdict,
+import ./testing/player { is_restored, open_phone, raise, reading, stacked, verdict }
+import ./testing/ruler {
+  expect_all_in_view, expect_apart, expect_hint_in_view, expect_labels_apart, is_in_window,
+  is_within_sides, windows,
 }
 import ./testing/samples {
   gift_query, moves_for, moves_for_stone, quarry_stone, tallest_close_word, tallest_spaced_word,
@@ -10,12 +12,6 @@ import ./testing/samples {
 }
 
 with test_tabs
-
-// These are on both sides of each width at which the layout changes.
-const windows = [
-  (320, 568), (340, 640), (390, 800), (699, 800), (700, 900), (1099, 700), (1100, 680),
-  (1920, 1080),
-]
 
 test "on a small phone, the chart's slanting letters line up with the others" {
   tab = open_tab("/")
@@ -25,10 +21,6 @@ test "on a small phone, the chart's slanting letters line up with the others" {
   n = tab.bounding_box(css(".sheet [data-letter=n]"))
   r = tab.bounding_box(css(".sheet [data-letter=r]"))
   expect (r.x - n.x).abs() < 1.0 and (r.width - n.width).abs() < 1.0
-}
-
-fn is_within_sides(box: BoundingBox, outer: BoundingBox, margin: F64) -> Bool {
-  box.x >= outer.x + margin and box.x + box.width <= outer.x + outer.width - margin
 }
 
 test "at any width, all that's in a panel stays clear of its sides" {
@@ -116,16 +108,6 @@ test "at any size, nothing lies over a stroke, a label or a fragment's buttons" 
   }
 }
 
-fn expect_labels_apart(tab: BrowserTab) {
-  expect_apart(tab.bounding_boxes(css(".stone .bracket text")))
-}
-
-fn expect_apart(labels: [BoundingBox]) {
-  for at, label in labels {
-    expect labels[..at].filter(other => other.overlaps(label)) == []
-  }
-}
-
 // The second stone is drawn as wide as any, and has the widest label, M, in the outer column.
 test "at any size, the labels of short letters touch neither each other nor the tray" {
   set_time_limit(120s)
@@ -144,29 +126,6 @@ test "at any size, the labels of short letters touch neither each other nor the 
   }
 }
 
-fn is_in_phone_window(box: BoundingBox) -> Bool {
-  box.width > 0.0
-    and box.x >= 0.0
-    and box.x + box.width <= 390.0
-    and box.y >= 0.0
-    and box.y + box.height <= 700.0
-}
-
-// The header is among these, so the page hasn't been scrolled to show the rest.
-fn expect_all_in_view(tab: BrowserTab) {
-  wait(1s)
-  needed = tab.bounding_boxes(css("h1, .riddle, .letters li, .verdict, .toolbar button, .fragment"))
-  overlays = tab.bounding_boxes(css(".desk, .toolbar, .hint p, .onward > *"))
-  expect (needed + overlays).filter(box => not is_in_phone_window(box)) == []
-  expect tab.bounding_boxes(css(".desk :is(li, .verdict)"))
-    .all(box => is_within_sides(box, tab.bounding_box(css(".desk")), 8.0))
-  for box in tab.bounding_boxes(css(".riddle, .field :is(.cut, .bracket text, .buttons)")) {
-    expect overlays.filter(other => other.overlaps(box)) == []
-  }
-}
-
-fn open_phone(query: Str) -> BrowserTab { open_window(query, 390, 700) }
-
 test "on a phone, the reading and the buttons are in view, and the chart is one tap away" {
   tab = open_phone("stone=11")
   raise(tab, [-6, -4, 2])
@@ -176,7 +135,7 @@ test "on a phone, the reading and the buttons are in view, and the chart is one 
   tab.tap("Chart")
   wait(1s)
   entries = tab.bounding_boxes(css(".sheet .entry"))
-  expect entries.size == 20 and entries.all(is_in_phone_window)
+  expect entries.size == 20 and entries.all(entry => is_in_window(entry, 390, 700))
   expect tab.texts(css(".sheet .lit b")) == ["B", "S", "H", "A", "O"]
   expect not tab.bounding_box(css(".sheet")).overlaps(tab.bounding_box(css(".toolbar")))
   tab.tap("Close")
@@ -252,8 +211,7 @@ fn expect_notice_clear_of(tab: BrowserTab, selector: Str, width: Int, height: In
   wait(1s)
   expect tab.is_visible("Your changes couldn't be saved on this device.")
   notice = tab.bounding_box(css("#notices"))
-  expect 0.0 <= notice.x and notice.x + notice.width <= F64(width)
-  expect 0.0 <= notice.y and notice.y + notice.height <= F64(height)
+  expect is_in_window(notice, width, height)
   expect tab.bounding_boxes(css(selector)).filter(box => box.overlaps(notice)) == []
 
   // Nor does it lengthen the page, which could then scroll and move the stone.

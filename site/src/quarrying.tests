@@ -2,8 +2,9 @@
 import test_tabs { BrowserTab, css, open_blank_tab, open_tab, wait }
 import ./rules/gift { Gift }
 import ./testing/player {
-  expect_hint_in_view, hint, is_restored, loose, open_window, raise, reading, stacked,
+  follow_hints, hint, is_restored, loose, open_window, raise, reading, stacked,
 }
+import ./testing/ruler { expect_hint_in_view }
 import ./testing/samples {
   cut_short_query, gift_query, moves_for, quarry_stone, saved_progress, solutions,
 }
@@ -30,41 +31,12 @@ test "every browser gets the same clue and fragments, lying the same way" {
   expect tab.has_text(css(".advice"), "There are strays")
 }
 
-// Does what the hint's words say, with the buttons and the keys.
-fn follow_hint(tab: BrowserTab) {
-  said = hint(tab)
-  numbers = said.replace(".", "").replace(",", "").words().list().filter_map(it => it.to_int())
-  if said == "The whole stone is upside down." { return tab.click("Turn the stone") }
-  if said.contains("way up") or said.contains("upside down") {
-    tab.click("Turn fragment {numbers[0]} over")
-  }
-
-  if said.contains("upside down") { return }
-  if tab.is_visible("Take fragment {numbers[0]} off") {
-    tab.click("Take fragment {numbers[0]} off")
-  }
-
-  if said.starts_with("Take") { return }
-
-  others = stacked(tab).words().list().filter_map(it => it.to_int())
-  below = others.find_where(it => it == numbers.get(1)).map(at => at + 1) else 0
-  raise(tab, [numbers[0]])
-  tab.press_in("Move fragment {numbers[0]}", "space")
-  for _ in below..others.size { tab.press("down") }
-  tab.press("space")
-}
-
 test "with all of a hard stone stacked, the hints restore it and leave its strays in the tray" {
   set_time_limit(120s)
   tab = open_tab("/?quarry=hard-37")
   raise(tab, [1, 2, 3, 4, 5, 6, 7])
   expect not is_restored(tab)
-  for _ in 0..7 {
-    if is_restored(tab) { break }
-    tab.click("Hint")
-    follow_hint(tab)
-  }
-
+  follow_hints(tab)
   expect reading(tab) == "C H E E T A H" and is_restored(tab)
   expect stacked(tab) == "1 6 4 7 3" and loose(tab) == "5 2"
 }

@@ -1,7 +1,8 @@
 // What a second tap does, once a first has picked a fragment up.
 import test_tabs { BrowserTab, css, wait }
 import ./testing/player {
-  Pointer, is_restored, loose, open_window, raise, reading, stacked, tap_at, tap_on, verdict,
+  Pointer, is_restored, look_at, loose, numbers, open_window, raise, reading, stacked, tap_at,
+  tap_on, verdict,
 }
 
 with test_tabs
@@ -45,8 +46,6 @@ test "a tap on either side of a join puts a fragment in that join" {
   expect stacked(tab) == "1 2 3" and reading(tab) == "U S N"
   expect verdict(tab) == "2 joins don't fit."
 }
-
-fn numbers(pieces: [Int]) -> Text { pieces.map(number => "{number}").join(" ") }
 
 // The fragments differ in height, and bad joins hold them apart. Each tap on one is near its
 // middle.
@@ -101,11 +100,6 @@ test "another fragment's button does what it says, and the tapped one is let go"
     wait(600ms)
     expect stacked(tab) == "6 2 5" and loose(tab) == "1 3 4 7" and reading(tab) == "O M M E G"
   }
-}
-
-// Where each fragment is, which way up, and what the page says of them.
-fn look_at(tab: BrowserTab) -> List<Text> {
-  [stacked(tab), loose(tab)] + tab.texts(css(".piece > .sr-only, .letters li, .lifted"))
 }
 
 // A fragment that's held by the keys has also been carried to another place.

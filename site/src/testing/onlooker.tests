@@ -11,6 +11,9 @@ pub fn from_the_ground(tab: BrowserTab, selector: Str) -> List<BoundingBox> {
   boxes
 }
 
+// A fragment's picture is 200 units wide, and its strokes are 20 apart.
+pub fn unit_of(fragment: BoundingBox) -> F64 { fragment.width / 200.0 }
+
 pub fn strokes_by_fragment(tab: BrowserTab) -> List<Text> { strokes_in(tab, ".stone") }
 
 pub fn previewed_strokes(tab: BrowserTab) -> Text { strokes_in(tab, ".preview").join("") }
@@ -19,8 +22,7 @@ pub fn previewed_strokes(tab: BrowserTab) -> Text { strokes_in(tab, ".preview").
 fn strokes_in(tab: BrowserTab, part: Str) -> List<Text> {
   cuts = from_the_ground(tab, "{part} .cut")
   from_the_ground(tab, "{part} .fragment").map(fragment => {
-    // A picture is 200 units wide, and strokes are 20 apart.
-    unit = fragment.width / 200.0
+    unit = unit_of(fragment)
     var strokes = "", reached = fragment.y + fragment.height
     for cut in cuts.filter(cut => fragment.y < middle(cut) < fragment.y + fragment.height) {
       if reached - middle(cut) > 15.0 * unit { strokes.push('.') }
@@ -33,7 +35,7 @@ fn strokes_in(tab: BrowserTab, part: Str) -> List<Text> {
   })
 }
 
-pub fn symbol_of(cut: BoundingBox, edge: F64, unit: F64) -> Str {
+fn symbol_of(cut: BoundingBox, edge: F64, unit: F64) -> Str {
   match (cut.x < edge - 20.0 * unit, cut.x + cut.width > edge + 20.0 * unit) {
     (true, true) => "/"
     (true, false) => "<"

@@ -8,6 +8,8 @@ pub fn open_window(query: Str, width: Int, height: Int) -> BrowserTab {
   tab
 }
 
+pub fn open_phone(query: Str) -> BrowserTab { open_window(query, 390, 700) }
+
 // Puts these fragments on top in turn. A negative number is one that's turned over first.
 pub fn raise(tab: BrowserTab, numbers: [Int]) {
   for number in numbers {
@@ -20,6 +22,14 @@ pub fn raise(tab: BrowserTab, numbers: [Int]) {
 pub fn stacked(tab: BrowserTab) -> Text { tab.texts(css(".stone .number")).reversed().join(" ") }
 
 pub fn loose(tab: BrowserTab) -> Text { tab.texts(css(".tray .number")).join(" ") }
+
+// Writes moves as `stacked` and `loose` do, which don't say what's turned over.
+pub fn numbers(moves: [Int]) -> Text { moves.map(number => "{number.abs()}").join(" ") }
+
+// Where each fragment is and which way up, whether one is held, and what the page says of them.
+pub fn look_at(tab: BrowserTab) -> List<Text> {
+  [stacked(tab), loose(tab)] + tab.texts(css(".piece > .sr-only, .lifted, .letters li, .verdict"))
+}
 
 // Picks a fragment up with the mouse, and holds it over a point of the target.
 pub fn hold_over(tab: BrowserTab, number: Int, target: Str, y: F64) {
@@ -69,12 +79,34 @@ pub fn verdict(tab: BrowserTab) -> Text { tab.texts(css(".verdict")).join(" ") }
 
 pub fn hint(tab: BrowserTab) -> Text { tab.texts(css(".hint p")).join("") }
 
-// The hint is wholly in a window of this size, with nothing over it.
-pub fn expect_hint_in_view(tab: BrowserTab, width: Int, height: Int) {
-  wait(1s)
-  box = tab.bounding_box(css(".hint p"))
-  expect 0.0 <= box.x and box.x + box.width <= F64(width)
-  expect 0.0 <= box.y and box.y + box.height <= F64(height)
-  others = tab.bounding_boxes(css("header, .desk, .toolbar, .onward, #notices"))
-  expect others.filter(other => other.overlaps(box)) == []
+// Asks for hints and follows them, until the stone is restored or there's been one for each of
+// seven fragments.
+pub fn follow_hints(tab: BrowserTab) {
+  for _ in 0..7 {
+    if is_restored(tab) { return }
+    tab.click("Hint")
+    do_as_told(tab, hint(tab))
+  }
+}
+
+// Goes by a hint's words alone, with the buttons and the keys.
+fn do_as_told(tab: BrowserTab, said: Str) {
+  named = said.replace(".", "").replace(",", "").words().list().filter_map(it => it.to_int())
+  if said == "The whole stone is upside down." { return tab.click("Turn the stone") }
+  number = named[0]
+  if said.contains("way up") or said.contains("upside down") {
+    tab.click("Turn fragment {number} over")
+  }
+
+  if said.contains("upside down") { return }
+  if tab.is_visible("Take fragment {number} off") { tab.click("Take fragment {number} off") }
+  if said.starts_with("Take") { return }
+
+  others = stacked(tab).words().list().filter_map(it => it.to_int())
+  below = others.find_where(it => it == named.get(1)).map(at => at + 1) else 0
+  raise(tab, [number])
+  if below == others.size { return }
+  tab.press_in("Move fragment {number}", "space")
+  for _ in below..others.size { tab.press("down") }
+  tab.press("space")
 }

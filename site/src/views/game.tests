@@ -5,7 +5,7 @@ import test_tabs { BrowserTab, css, open_tab, wait }
 import ../rules/practice { stones }
 import ../rules/puzzle { Puzzle }
 import ../testing/onlooker { bad_joins, labels, marked_joins, read_strokes, strokes_by_fragment }
-import ../testing/player { is_restored, loose, stacked, verdict }
+import ../testing/player { is_restored, loose, numbers, stacked, verdict }
 import ../testing/samples { moves_for_stone }
 
 with test_tabs
@@ -109,8 +109,6 @@ fn make(move: Move, tab: BrowserTab, edit model: Model) {
   model.earlier.push(replace(edit model.layout, layout))
   model.undone.clear()
 }
-
-fn numbers(signed: [Int]) -> Text { signed.map(it => "{it.abs()}").join(" ") }
 
 fn make_and_look(move: Move, tab: BrowserTab, edit model: Model) {
   make(move, tab, edit model)

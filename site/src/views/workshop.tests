@@ -1,6 +1,6 @@
 import test_tabs { BrowserTab, css, open_blank_tab, open_tab }
 import ../testing/onlooker { previewed_strokes }
-import ../testing/player { is_restored, loose, raise, reading, stacked }
+import ../testing/player { follow_hints, is_restored, loose, raise, reading, stacked }
 import ../testing/samples { cat_query, cut_short_query }
 
 with test_tabs
@@ -11,18 +11,6 @@ fn carve_word(typed_word: Str, typed_clue: Str) -> BrowserTab {
   tab.type("Word", typed_word)
   tab.type("Clue", typed_clue)
   tab
-}
-
-// Does as each hint says, going by its words alone.
-fn follow_hints(tab: BrowserTab) {
-  for _ in 0..7 {
-    if is_restored(tab) { return }
-    tab.click("Hint")
-    hint = tab.texts(css(".hint p"))[0]
-    number = hint.words().list()[1]
-    if hint.contains("the other way up") { tab.click("Turn fragment {number} over") }
-    tab.click("Put fragment {number} on top")
-  }
 }
 
 test "a friend can open the copied link, and restore the stone" {
