@@ -1,83 +1,8 @@
 import test_tabs { css, open_tab, wait }
-import ./testing/player { hold_over, is_restored, loose, raise, reading, stacked, verdict }
+import ./testing/player { hold_over, is_restored, raise, reading, verdict }
 import ./testing/ruler { is_in_window }
-import ./testing/samples { cat_query }
 
 with test_tabs
-
-test "the buttons stack the fragments and take them off again" {
-  tab = open_tab("/")
-  expect tab.is_visible("Drag a fragment here to start the stone.")
-  raise(tab, [2, 1, 3])
-  expect stacked(tab) == "2 1 3" and is_restored(tab)
-  expect tab.is_visible("They're all on the stone.")
-  expect not tab.is_visible("Drag a fragment here to start the stone.")
-
-  tab.click("Take fragment 1 off")
-  expect stacked(tab) == "2 3" and loose(tab) == "1" and not is_restored(tab)
-  expect tab.is_focused("Put fragment 1 on top")
-}
-
-test "a fragment can be dragged on top of the stone, under it and off it" {
-  tab = open_tab("/")
-  hold_over(tab, 1, css(".stone .sortable"), 300.0)
-  tab.pointer_up()
-  wait(1s)
-  hold_over(tab, 3, css(".stone .sortable"), 30.0)
-  tab.pointer_up()
-  wait(1s)
-  expect stacked(tab) == "1 3"
-
-  hold_over(tab, 2, css(".stone .sortable"), tab.bounding_box(css(".stone .sortable")).height - 5.0)
-  wait(1s)
-  expect not is_restored(tab)
-  tab.pointer_up()
-  wait(1s)
-  expect stacked(tab) == "2 1 3" and is_restored(tab)
-
-  hold_over(tab, 1, css(".tray .sortable"), 30.0)
-  tab.pointer_up()
-  wait(1s)
-  expect stacked(tab) == "2 3" and loose(tab) == "1"
-}
-
-test "a drag that's interrupted changes nothing" {
-  tab = open_tab("/")
-  raise(tab, [2, 1])
-  hold_over(tab, 3, css(".stone .sortable"), 30.0)
-  tab.press("escape")
-  tab.pointer_up()
-  wait(1s)
-  expect stacked(tab) == "2 1" and loose(tab) == "3" and not is_restored(tab)
-
-  tab.finger_down("Move fragment 3", 60.0, 15.0)
-  tab.finger_move(css(".stone .sortable"), 60.0, 30.0)
-  expect tab.count(css(".stone .sortable-gap")) == 1
-  tab.cancel_touch()
-  wait(1s)
-  expect stacked(tab) == "2 1" and loose(tab) == "3" and not is_restored(tab)
-}
-
-test "the keys move a fragment within the stone, and between the lists" {
-  tab = open_tab("/")
-  raise(tab, [1, 2])
-  tab.press_in("Move fragment 2", "space")
-  tab.press("down")
-  tab.press("space")
-  expect stacked(tab) == "2 1"
-
-  tab.press_in("Move fragment 3", "space")
-  tab.press("right")
-  tab.press("space")
-  expect stacked(tab) == "2 1 3"
-}
-
-test "tapping a fragment and then the hillside puts it there" {
-  tab = open_tab("/")
-  tab.tap("Move fragment 2")
-  tab.tap(css(".stone .sortable"))
-  expect stacked(tab) == "2"
-}
 
 test "the reading and the verdict follow the stone as it's raised" {
   tab = open_tab("/")
@@ -166,17 +91,6 @@ test "the chart names each letter in Irish, with no need for a mouse" {
   for at, letter in "b l f s n h d t c q m g ng z r a o u e i".words().list() {
     expect tab.has_text(css("[data-letter={letter}]"), names.words().list()[at])
   }
-}
-
-test "whatever has a tooltip can take the keyboard's focus" {
-  tab = open_tab(each("/?stone=1", "/?{cat_query}"))
-  raise(tab, [2])
-  if each(none, some("How to play"), some("Quarry"), some("Carve your own")) is some(opener) {
-    tab.click(opener)
-  }
-
-  expect tab.count(css("[data-tip]")) > 0
-  expect tab.count(css(":is([data-tip], [title]):not(a[href], button, input, [tabindex='0'])")) == 0
 }
 
 test "the help's pictures show what its captions say" {

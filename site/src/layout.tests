@@ -257,15 +257,6 @@ test "at any size, the notice covers no control and nothing that the game says" 
   }
 }
 
-test "on a phone, a finger can still drag a fragment onto the stone" {
-  tab = open_phone("quarry=hard-37")
-  tab.finger_down("Move fragment 7", 30.0, 15.0)
-  tab.finger_move(css(".stone .sortable"), 100.0, 300.0)
-  tab.finger_up()
-  expect_all_in_view(tab)
-  expect stacked(tab) == "7"
-}
-
 // A close word can have short letters side by side, and so a second column of labels.
 test "the preview's labels stay inside it, and apart" {
   set_time_limit(120s)

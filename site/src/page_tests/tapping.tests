@@ -1,6 +1,6 @@
 // What a second tap does, once a first has picked a fragment up.
-import test_tabs { BrowserTab, css, wait }
-import ./testing/player {
+import test_tabs { BrowserTab, css, open_tab, wait }
+import ../testing/player {
   Pointer, is_restored, look_at, loose, numbers, open_window, raise, reading, stacked, tap_at,
   tap_on, verdict,
 }
@@ -17,6 +17,13 @@ fn open_stacked(pointer: Pointer, stone: Int, moves: [Int]) -> BrowserTab {
 }
 
 fn top_of_stone(tab: BrowserTab) -> F64 { tab.bounding_boxes(css(".stone .fragment"))[0].y }
+
+test "tapping a fragment and then the hillside puts it there" {
+  tab = open_tab("/")
+  tab.tap("Move fragment 2")
+  tab.tap(css(".stone .sortable"))
+  expect stacked(tab) == "2"
+}
 
 test "a tap on the sky puts a fragment on top, whether it was loose or stacked" {
   set_time_limit(120s)
