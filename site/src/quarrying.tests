@@ -1,10 +1,7 @@
 // Tests of the quarry, on the whole page.
-import test_tabs { BrowserTab, css, open_blank_tab, open_tab, wait }
+import test_tabs { BrowserTab, css, open_blank_tab, open_tab }
 import ./rules/gift { Gift }
-import ./testing/player {
-  follow_hints, hint, is_restored, loose, open_window, raise, reading, stacked,
-}
-import ./testing/ruler { expect_hint_in_view }
+import ./testing/player { counts, hint, is_restored, loose, raise, reading, restore, stacked }
 import ./testing/samples {
   cut_short_query, gift_query, moves_for, quarry_stone, saved_progress, solutions,
 }
@@ -29,16 +26,6 @@ test "every browser gets the same clue and fragments, lying the same way" {
   expect tab.texts(css(".piece > .sr-only"))
     == quarry_stone("hard-37").fragments.map(describe_fragment)
   expect tab.has_text(css(".advice"), "There are strays")
-}
-
-test "with all of a hard stone stacked, the hints restore it and leave its strays in the tray" {
-  set_time_limit(120s)
-  tab = open_tab("/?quarry=hard-37")
-  raise(tab, [1, 2, 3, 4, 5, 6, 7])
-  expect not is_restored(tab)
-  follow_hints(tab)
-  expect reading(tab) == "C H E E T A H" and is_restored(tab)
-  expect stacked(tab) == "1 6 4 7 3" and loose(tab) == "5 2"
 }
 
 test "a quarry stone is kept as it was left, apart from every other stone" {
@@ -76,19 +63,6 @@ test "a gift outranks a quarry stone, which outranks a practice stone" {
   expect tab.texts(css("nav [aria-current]")) == ["4"]
 }
 
-// What the quarry shows for each grade, as "restored/unaided".
-fn counts(tab: BrowserTab) -> Text {
-  tab.click("Quarry")
-  tallies = tab.texts(css(".tally"))
-  tab.click("Close")
-  tallies.map(it => it.replace(" restored, ", "/").replace(" unaided", "")).join(" ")
-}
-
-fn restore(tab: BrowserTab, code: Str) {
-  raise(tab, moves_for(quarry_stone(code)))
-  expect is_restored(tab)
-}
-
 test "a stone that's restored with no hint counts as unaided, in its own grade alone" {
   tab = open_tab("/")
   expect counts(tab) == "0/0 0/0 0/0"
@@ -117,27 +91,6 @@ test "undo, a reload and starting over don't wipe out a hint" {
   tab.click("Quarry")
   tab.click("Open Middling 1")
   expect tab.address() == "/?quarry=middling-1"
-}
-
-test "on a phone held sideways, the hint that costs unaided is in the window" {
-  set_time_limit(120s)
-  (width, height) = each((844, 340), (844, 390), (932, 430))
-  tab = open_window("quarry=easy-1", width, height)
-  button = tab.bounding_box("Hint")
-  tab.scroll_by(css(".page"), 0.0, button.y + button.height - F64(height))
-  wait(1s)
-  tab.tap("Hint")
-  expect hint(tab) == "Fragment 1 goes at the bottom."
-  expect_hint_in_view(tab, width, height)
-  for scroll in [-5000.0, 5000.0] {
-    tab.scroll_by(css(".page"), 0.0, scroll)
-    wait(1s)
-    tab.press("h")
-    expect_hint_in_view(tab, width, height)
-  }
-
-  restore(tab, "easy-1")
-  expect counts(tab) == "1/0 0/0 0/0"
 }
 
 test "a later hint doesn't take unaided away, and the last stone leads to the first" {

@@ -1,5 +1,6 @@
 // The steps that page tests share.
 import test_tabs { BrowserTab, css, open_blank_tab, wait }
+import ./samples { moves_for, quarry_stone }
 
 pub fn open_window(query: Str, width: Int, height: Int) -> BrowserTab {
   tab = open_blank_tab()
@@ -16,6 +17,12 @@ pub fn raise(tab: BrowserTab, numbers: [Int]) {
     if number < 0 { tab.click("Turn fragment {-number} over") }
     tab.click("Put fragment {number.abs()} on top")
   }
+}
+
+// Restores the quarry stone with this address, which is open and as it arrived.
+pub fn restore(tab: BrowserTab, code: Str) {
+  raise(tab, moves_for(quarry_stone(code)))
+  expect is_restored(tab)
 }
 
 // The numbers on the stone, from the bottom up.
@@ -109,4 +116,12 @@ fn do_as_told(tab: BrowserTab, said: Str) {
   tab.press_in("Move fragment {number}", "space")
   for _ in below..others.size { tab.press("down") }
   tab.press("space")
+}
+
+// What the quarry shows for each grade, as "restored/unaided".
+pub fn counts(tab: BrowserTab) -> Text {
+  tab.click("Quarry")
+  tallies = tab.texts(css(".tally"))
+  tab.click("Close")
+  tallies.map(it => it.replace(" restored, ", "/").replace(" unaided", "")).join(" ")
 }

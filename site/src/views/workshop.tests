@@ -1,7 +1,8 @@
-import test_tabs { BrowserTab, css, open_blank_tab, open_tab }
+import test_tabs { BrowserTab, css, open_blank_tab, open_tab, wait }
 import ../testing/onlooker { previewed_strokes }
 import ../testing/player { follow_hints, is_restored, loose, raise, reading, stacked }
-import ../testing/samples { cat_query, cut_short_query }
+import ../testing/ruler { expect_apart, is_within_sides }
+import ../testing/samples { cat_query, cut_short_query, tallest_close_word }
 
 with test_tabs
 
@@ -175,4 +176,23 @@ test "a link that holds SALAMANDERS, which is too long, is refused as broken" {
   tab = open_tab("/?gift=U0FMQU1BTkRFUlM6VGhleSBsb29rIGxpa2UgbGl6YXJkcy4K")
   expect tab.has_text(css("main"), "This link is broken past mending.")
   expect tab.count(css(".piece")) == 0
+}
+
+// A close word can have short letters side by side, and so a second column of labels.
+test "the preview's labels stay inside it, and apart" {
+  set_time_limit(120s)
+  tab = open_tab("/")
+  tab.click("Carve your own")
+  for word in ["amamamama", "salamander", tallest_close_word] {
+    tab.type("Word", word)
+    for (width, height) in [(320, 568), (390, 700), (1280, 800)] {
+      tab.resize(width, height)
+      wait(1s)
+      preview = tab.bounding_box(css(".preview"))
+      labels = tab.bounding_boxes(css(".preview text"))
+      expect labels.size == word.size
+      expect labels.all(label => is_within_sides(label, preview, 0.0) and label.y >= preview.y)
+      expect_apart(labels)
+    }
+  }
 }

@@ -1,7 +1,8 @@
 // The stone stays where it is, whatever it reads.
 import test_tabs { BoundingBox, BrowserTab, css, open_tab, wait }
-import ./testing/player { hold_over, open_window, raise, reading, stacked }
-import ./testing/samples {
+import ../testing/player { hold_over, open_phone, open_window, raise, reading, stacked, verdict }
+import ../testing/ruler { expect_all_in_view, is_within_sides, windows }
+import ../testing/samples {
   gift_query, moves_for_stone, tallest_spaced_word, widest_clue, widest_moves, widest_word,
 }
 
@@ -145,4 +146,30 @@ test "the gap for a dragged fragment doesn't move the foot, over a full tray or 
     tab.press("escape")
     tab.pointer_up()
   }
+}
+
+test "a very long reading stays in its panel, and doesn't move the stone" {
+  set_time_limit(120s)
+  tab = open_phone(gift_query(widest_word))
+  field = tab.bounding_box(css(".field"))
+  raise(tab, widest_moves)
+  expect reading(tab) == "NG F G G H NG M L NG NG M NG T NG M"
+  expect_all_in_view(tab)
+  expect tab.bounding_box(css(".field")) == field
+  for (width, height) in windows {
+    tab.resize(width, height)
+    wait(1s)
+    desk = tab.bounding_box(css(".desk"))
+    expect tab.bounding_boxes(css(".letters li")).all(box => is_within_sides(box, desk, 8.0))
+  }
+}
+
+test "a long verdict stays in view, and doesn't move the stone" {
+  tab = open_phone("stone=8")
+  field = tab.bounding_box(css(".field"))
+  raise(tab, [-5, -1, 3])
+  expect verdict(tab)
+    == "1 join doesn't fit. A group of 6 strokes is unreadable. No letter has more than five."
+  expect_all_in_view(tab)
+  expect tab.bounding_box(css(".field")) == field
 }
