@@ -73,6 +73,8 @@ pub fn tap_on(tab: BrowserTab, pointer: Pointer, target: Str, depth: F64 = 0.5) 
   tap_at(tab, pointer, target, box.y + box.height * depth)
 }
 
+pub fn heading(tab: BrowserTab) -> List<Text> { tab.texts(css(".clue h2, .riddle")) }
+
 pub fn is_restored(tab: BrowserTab) -> Bool { tab.count(css(".sun-up")) == 1 }
 
 // The reading, with a space between letters. The labels beside the stone have to agree with it.

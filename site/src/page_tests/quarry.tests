@@ -1,67 +1,10 @@
-// Tests of the quarry, on the whole page.
-import test_tabs { BrowserTab, css, open_blank_tab, open_tab }
-import ./rules/gift { Gift }
-import ./testing/player { counts, hint, is_restored, loose, raise, reading, restore, stacked }
-import ./testing/samples {
-  cut_short_query, gift_query, moves_for, quarry_stone, saved_progress, solutions,
-}
-import ./wording { describe_fragment }
+// Progress through the quarry, and what counts as unaided.
+import test_tabs { css, open_blank_tab, open_tab }
+import ../rules/gift { Gift }
+import ../testing/player { counts, heading, hint, is_restored, loose, raise, restore, stacked }
+import ../testing/samples { moves_for, saved_progress, solutions }
 
 with test_tabs
-
-fn heading(tab: BrowserTab) -> List<Text> { tab.texts(css(".clue h2, .riddle")) }
-
-test "an address opens its stone, which is titled with its grade and number" {
-  tab = open_tab("/?quarry=easy-1")
-  expect heading(tab) == ["Easy 1", "It makes honey. 3 letters"]
-  expect tab.title() == "Easy 1 · The Broken Ogham Stone"
-  raise(tab, [1, 4, -2, -3])
-  expect reading(tab) == "B E E" and is_restored(tab)
-}
-
-test "every browser gets the same clue and fragments, lying the same way" {
-  tab = open_tab("/?quarry=hard-37", browser: each("one", "another"))
-  expect heading(tab) == ["Hard 37", "The fastest animal on land. 7 letters"]
-  expect loose(tab) == "1 2 3 4 5 6 7"
-  expect tab.texts(css(".piece > .sr-only"))
-    == quarry_stone("hard-37").fragments.map(describe_fragment)
-  expect tab.has_text(css(".advice"), "There are strays")
-}
-
-test "a quarry stone is kept as it was left, apart from every other stone" {
-  tab = open_tab("/?quarry=easy-1")
-  raise(tab, [1, 4, -2])
-  tab.click("Undo")
-  for query in ["stone=1", "quarry=easy-51", "quarry=middling-1"] {
-    tab.visit("/?{query}")
-    expect stacked(tab) == ""
-  }
-
-  tab.visit("/?quarry=easy-1")
-  expect stacked(tab) == "1 4" and reading(tab) == "B U"
-}
-
-test "any other address says that there's no such stone" {
-  code = each("hard-0", "hard-501", "hard-037", "granite-3", "easy", "")
-  tab = open_tab("/?stone=4&quarry={code}")
-  expect tab.is_visible("There's no such stone in the quarry.")
-  expect tab.count(css(".field, nav [aria-current]")) == 0
-  tab.click("Go to the quarry")
-  expect tab.texts(css(".tally")) == List.filled(3, "0 restored, 0 unaided")
-  tab.click("Open Middling 1")
-  expect heading(tab)[0] == "Middling 1"
-}
-
-test "a gift outranks a quarry stone, which outranks a practice stone" {
-  tab = open_tab("/?stone=4&quarry=easy-2")
-  expect heading(tab)[0] == "Easy 2" and tab.count(css("nav [aria-current]")) == 0
-  tab.visit("/?quarry=easy-2&{gift_query("cat", clue: "It purrs.")}&stone=4")
-  expect heading(tab)[0] == "Carved for You"
-  tab.visit("/?quarry=easy-2&{cut_short_query}")
-  expect tab.is_visible("Try a practice stone")
-  tab.click("Stone 4")
-  expect tab.texts(css("nav [aria-current]")) == ["4"]
-}
 
 test "a stone that's restored with no hint counts as unaided, in its own grade alone" {
   tab = open_tab("/")

@@ -1,8 +1,8 @@
 // What a person has made is still there when they come back to it.
 import random
 import test_tabs { BrowserTab, css, open_blank_tab, open_tab }
-import ./testing/player { is_restored, look_at, loose, raise, reading, stacked }
-import ./testing/samples { cat_query, gift_query }
+import ../testing/player { is_restored, look_at, loose, raise, reading, stacked }
+import ../testing/samples { cat_query, gift_query }
 
 with test_tabs
 
@@ -16,6 +16,19 @@ test "a half-built stone outlasts a look at another stone, and a reload" {
   expect stacked(tab) == "6 2 5" and reading(tab) == "M E M O G" and loose(tab) == "1 3 4 7"
 }
 
+test "a quarry stone is kept as it was left, apart from every other stone" {
+  tab = open_tab("/?quarry=easy-1")
+  raise(tab, [1, 4, -2])
+  tab.click("Undo")
+  for query in ["stone=1", "quarry=easy-51", "quarry=middling-1"] {
+    tab.visit("/?{query}")
+    expect stacked(tab) == ""
+  }
+
+  tab.visit("/?quarry=easy-1")
+  expect stacked(tab) == "1 4" and reading(tab) == "B U"
+}
+
 test "a word and a clue in the workshop outlast a reload" {
   tab = open_tab("/")
   tab.click("Carve your own")
@@ -25,6 +38,17 @@ test "a word and a clue in the workshop outlast a reload" {
   tab.click("Carve your own")
   expect tab.value("Word") == "Niamh"
     and tab.value("Clue") == "She rode a white horse over the sea."
+}
+
+test "closing the dialog keeps both the draft and the stone, and typing runs no shortcut" {
+  tab = open_tab("/")
+  tab.click("Put fragment 2 on top")
+  tab.click("Carve your own")
+  tab.type("Word", "that")
+  tab.press("escape")
+  expect stacked(tab) == "2" and reading(tab) == "S" and tab.count(css(".hint p")) == 0
+  tab.click("Carve your own")
+  expect tab.value("Word") == "that"
 }
 
 test "two tabs on one stone follow each other, and neither undoes the other's moves" {

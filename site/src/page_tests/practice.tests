@@ -1,6 +1,7 @@
+// Progress through the practice stones.
 import test_tabs { css, open_blank_tab, open_tab, wait }
-import ./testing/player { hold_over, is_restored, loose, raise, reading, stacked, verdict }
-import ./testing/samples { moves_for_stone, saved_progress, solutions }
+import ../testing/player { hold_over, is_restored, raise, reading, stacked }
+import ../testing/samples { saved_progress, solutions }
 
 with test_tabs
 
@@ -24,50 +25,6 @@ test "progress outlasts a reload, which opens the first stone that's still broke
   raise(tab, [2, 1, 3])
   tab.reload()
   expect tab.texts(css("nav .restored")) == ["1"] and tab.is_visible("Head over Heels")
-}
-
-test "a stone can be chosen out of order, and Back returns from it" {
-  tab = open_tab("/")
-  raise(tab, [2])
-  tab.click("Stone 12")
-  expect stacked(tab) == "" and loose(tab) == "1 2 3 4 5 6 7"
-  raise(tab, moves_for_stone(12))
-  expect tab.attribute("Next stone", "href") == "?stone=1"
-  tab.back()
-  expect tab.is_visible("Three Pieces") and stacked(tab) == "2" and loose(tab) == "1 3"
-}
-
-test "an address that names no stone opens the first" {
-  stone = each("0", "13", "-1", "x", "")
-  expect open_tab("/?stone={stone}").is_visible("Three Pieces")
-}
-
-test "either answer is accepted, with a fragment left over or not" {
-  tab = open_tab("/?stone=9")
-  raise(tab, [-3, -5, 1, 4])
-  expect reading(tab) == "B O A R" and loose(tab) == "2" and is_restored(tab)
-  expect tab.is_visible("It has another answer, too.")
-
-  for number in [4, 1, 5] { tab.click("Take fragment {number} off") }
-  raise(tab, [-2, 5, 1, 4])
-  expect reading(tab) == "B E A R" and is_restored(tab)
-  expect not tab.is_visible("It has another answer, too.")
-}
-
-test "six notches that meet at a good join are unreadable, and aren't taken for E and O" {
-  tab = open_tab("/?stone=8")
-  raise(tab, [-5, -1])
-  expect reading(tab) == "H ? L" and tab.texts(css(".letters .unreadable")) == ["?"]
-  expect tab.texts(css(".bracket.unreadable text")) == ["?"]
-  expect tab.texts(css(".lit b")) == ["L", "H"]
-  expect verdict(tab) == "A group of 6 strokes is unreadable. No letter has more than five."
-}
-
-test "a whole stone that's upside down isn't accepted" {
-  tab = open_tab("/?stone=5")
-  raise(tab, [2, 4, 1, 3])
-  expect reading(tab) == "R E E L" and not is_restored(tab)
-  expect verdict(tab) == "The stone is whole, but that doesn't answer the clue."
 }
 
 test "a stone isn't recorded if its last piece is only held in place" {

@@ -1,8 +1,9 @@
+// Carving a stone, and sending it to a friend.
 import test_tabs { BrowserTab, css, open_blank_tab, open_tab, wait }
 import ../testing/onlooker { previewed_strokes }
 import ../testing/player { follow_hints, is_restored, loose, raise, reading, stacked }
 import ../testing/ruler { expect_apart, is_within_sides }
-import ../testing/samples { cat_query, cut_short_query, tallest_close_word }
+import ../testing/samples { tallest_close_word }
 
 with test_tabs
 
@@ -30,15 +31,6 @@ test "a friend can open the copied link, and restore the stone" {
   expect friend.count(css("nav [aria-current]")) == 0
   friend.click("Carve one back")
   expect friend.value("Word") == ""
-}
-
-test "a link that has been sent lays out the same fragments in the browser" {
-  tab = open_tab("/?{cat_query}")
-  expect tab.texts(css(".tray .piece > .sr-only")) == [
-    "From the bottom: slope break, a gap, 1 notched on the edge, a gap, slope break.",
-    "From the bottom: slope break, 3 to the left, a gap, worn end.",
-    "From the bottom: slope break, 4 to the right, a gap, worn end.",
-  ]
 }
 
 test "trying a gift closes the dialog, and doesn't count as a practice stone" {
@@ -153,29 +145,6 @@ test "the workshop never alters what's typed, and a link has all of the clue or 
     friend.visit(link_of(tab))
     expect friend.texts(css(".riddle")) == ["{typed} 3 letters"]
   }
-}
-
-test "closing the dialog keeps both the draft and the stone, and typing runs no shortcut" {
-  tab = open_tab("/")
-  tab.click("Put fragment 2 on top")
-  tab.click("Carve your own")
-  tab.type("Word", "that")
-  tab.press("escape")
-  expect stacked(tab) == "2" and reading(tab) == "S" and tab.count(css(".hint p")) == 0
-  tab.click("Carve your own")
-  expect tab.value("Word") == "that"
-}
-
-test "a damaged link says so, and offers a way on" {
-  tab = open_tab("/?{cut_short_query}")
-  tab.click("Try a practice stone")
-  expect tab.is_visible("Three Pieces")
-}
-
-test "a link that holds SALAMANDERS, which is too long, is refused as broken" {
-  tab = open_tab("/?gift=U0FMQU1BTkRFUlM6VGhleSBsb29rIGxpa2UgbGl6YXJkcy4K")
-  expect tab.has_text(css("main"), "This link is broken past mending.")
-  expect tab.count(css(".piece")) == 0
 }
 
 // A close word can have short letters side by side, and so a second column of labels.

@@ -1,7 +1,7 @@
-// These measure the stone on the screen, and compare it with what the page says.
-import test_tabs { open_tab, wait }
+// The pictures of the stone show what the page says about it.
+import test_tabs { css, open_tab, wait }
 import ../testing/onlooker { from_the_ground, middle, strokes_by_fragment, unit_of }
-import ../testing/player { raise }
+import ../testing/player { raise, reading }
 
 with test_tabs
 
@@ -41,4 +41,30 @@ test "a fragment is held up by a break that doesn't fit, and settles when it doe
   wait(1s)
   settled = from_the_ground(tab, ".stone .fragment")
   expect (settled[0].y - (settled[1].y + settled[1].height)).abs() < 1.0
+}
+
+test "a fragment's picture and its description change sides when it's turned" {
+  tab = open_tab("/")
+  raise(tab, [2])
+  expect tab.is_visible("From the bottom: worn end, a gap, 4 to the right, a gap, hill break.")
+  edge = tab.bounding_box(css(".stone .fragment"))
+  middle = edge.x + edge.width / 2.0
+  cuts = tab.bounding_box(css(".stone .cuts"))
+  expect cuts.x > middle - 5.0
+
+  tab.click("Turn fragment 2 over")
+  wait(1s)
+  expect reading(tab) == "C"
+  expect tab.is_visible("From the bottom: dale break, a gap, 4 to the left, a gap, worn end.")
+  turned_cuts = tab.bounding_box(css(".stone .cuts"))
+  expect turned_cuts.x + turned_cuts.width < middle + 5.0
+}
+
+test "the help's pictures show what its captions say" {
+  tab = open_tab("/")
+  tab.click("How to play")
+  expect tab.texts(css("figure text")) == ["F", "T", "C", "?"]
+  expect tab.count(css("figure .misfit")) == 0
+  tab.click("Back to the stone")
+  expect tab.count(css("figure")) == 0
 }

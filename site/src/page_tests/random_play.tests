@@ -1,4 +1,4 @@
-// These play at random, and after each move compare all that the page says with the stone that it
+// Playing at random. After each move, all that the page says is compared with the stone that it
 // shows, and that stone with a plain model of the moves.
 import random
 import test_tabs { BrowserTab, css, open_tab, wait }
@@ -167,4 +167,9 @@ test "whatever is done to a stone, the page says what its strokes and its breaks
 
   expect is_restored(tab)
   for _ in 0..10 { make_and_look(random_move(model, edit rng), tab, edit model) }
+}
+
+test "the page survives being used at random" {
+  set_time_limit(120s)
+  open_tab("/?stone=9").run_random_steps(60)
 }
