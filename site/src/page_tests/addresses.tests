@@ -17,7 +17,7 @@ test "a stone can be chosen out of order, and Back returns from it" {
   expect tab.is_visible("Three Pieces") and stacked(tab) == "2" and loose(tab) == "1 3"
 }
 
-test "an address that names no stone opens the first" {
+test "with nothing restored, an address that names no practice stone opens the first" {
   stone = each("0", "13", "-1", "x", "")
   expect open_tab("/?stone={stone}").is_visible("Three Pieces")
 }
@@ -30,7 +30,7 @@ test "an address opens its stone, which is titled with its grade and number" {
   expect reading(tab) == "B E E" and is_restored(tab)
 }
 
-test "every browser gets the same clue and fragments, lying the same way" {
+test "a quarry address gives every browser the same clue and fragments, lying the same way" {
   tab = open_tab("/?quarry=hard-37", browser: each("one", "another"))
   expect heading(tab) == ["Hard 37", "The fastest animal on land. 7 letters"]
   expect loose(tab) == "1 2 3 4 5 6 7"
@@ -39,7 +39,7 @@ test "every browser gets the same clue and fragments, lying the same way" {
   expect tab.has_text(css(".advice"), "There are strays")
 }
 
-test "any other address says that there's no such stone" {
+test "an address that names no quarry stone says that there's no such stone" {
   code = each("hard-0", "hard-501", "hard-037", "granite-3", "easy", "")
   tab = open_tab("/?stone=4&quarry={code}")
   expect tab.is_visible("There's no such stone in the quarry.")

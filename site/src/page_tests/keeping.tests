@@ -40,7 +40,7 @@ test "a word and a clue in the workshop outlast a reload" {
     and tab.value("Clue") == "She rode a white horse over the sea."
 }
 
-test "closing the dialog keeps both the draft and the stone, and typing runs no shortcut" {
+test "closing the workshop keeps both the draft and the stone, and typing runs no shortcut" {
   tab = open_tab("/")
   tab.click("Put fragment 2 on top")
   tab.click("Carve your own")

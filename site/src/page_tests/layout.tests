@@ -119,7 +119,7 @@ test "on a phone, the reading and the buttons are in view, and the chart is one 
 
 // Hard 488 is as tall as any quarry stone, and can show the most letters. The gifts are the tallest
 // that are spaced and close, and have the longest clue there can be.
-test "they stay in view on every kind of stone, with all its fragments stacked and a hint" {
+test "on a phone, the whole game is in view on every kind of stone, fully stacked and with a hint" {
   set_time_limit(120s)
   gifts = [tallest_spaced_word, tallest_close_word].map(word => gift_query(word, clue: widest_clue))
   tab = open_phone(each("stone=12", "quarry=hard-37", "quarry=hard-488", gifts[0], gifts[1]))
@@ -137,7 +137,7 @@ test "on a phone, the way on is in the window as soon as the stone is restored" 
   expect is_in_window(tab.bounding_box("Next stone"), 390, 700)
 }
 
-test "and when the stone is restored, along with the way on" {
+test "on a phone, the whole game and the way on are in view once a stone is restored" {
   set_time_limit(120s)
   (query, moves) = each(
     ("stone=9", moves_for_stone(9)),
@@ -151,7 +151,7 @@ test "and when the stone is restored, along with the way on" {
   expect_all_in_view(tab)
 }
 
-test "a restored stone of ten letters is all in view too, with its labels apart" {
+test "on a phone, a restored stone of ten letters is all in view, with its labels apart" {
   set_time_limit(120s)
   gift = Gift("salamander", "It looks like a lizard.")
   tab = open_phone("gift={gift.code()}")

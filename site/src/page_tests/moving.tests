@@ -41,7 +41,7 @@ test "a fragment can be dragged on top of the stone, under it and off it" {
   expect stacked(tab) == "2 3" and loose(tab) == "1"
 }
 
-test "on a phone, a finger can still drag a fragment onto the stone" {
+test "on a phone, a finger can drag a fragment onto the stone" {
   tab = open_phone("quarry=hard-37")
   tab.finger_down("Move fragment 7", 30.0, 15.0)
   tab.finger_move(css(".stone .sortable"), 100.0, 300.0)

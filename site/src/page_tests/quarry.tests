@@ -56,7 +56,7 @@ test "a hint in one tab counts in another" {
   expect counts(one) == "1/0 0/0 0/0" and counts(other) == "1/0 0/0 0/0"
 }
 
-test "even if that tab hasn't yet heard of it" {
+test "a hint in one tab counts in another that hasn't yet heard of it" {
   tab = open_tab("/?quarry=easy-3")
   hinted = `{"standings":[[{"grade":"easy","number":3},"hinted"]]}`
   tab.store(:local, "ogham-quarry", hinted, is_heard: false)

@@ -62,7 +62,7 @@ test "a whole stone that's upside down isn't accepted" {
   expect verdict(tab) == "The stone is whole, but that doesn't answer the clue."
 }
 
-test "either answer is accepted, with a fragment left over or not" {
+test "either of a clue's two answers is accepted, with a fragment left over or not" {
   tab = open_tab("/?stone=9")
   raise(tab, [-3, -5, 1, 4])
   expect reading(tab) == "B O A R" and loose(tab) == "2" and is_restored(tab)

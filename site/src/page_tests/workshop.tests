@@ -63,7 +63,7 @@ test "a name of nine letters is carved close, and a friend can restore it" {
   expect reading(friend) == "G E R A L D I N E" and is_restored(friend)
 }
 
-test "so is one with like strokes in neighboring letters, which a blank keeps apart" {
+test "a close name has a blank between letters with like strokes, and can be restored" {
   tab = carve_word("Bernadette", "Another name.")
   expect previewed(tab) == "B E R N A D E T T E"
   expect previewed_strokes(tab) == ".>oooo/////>>>>>o<<oooo<<<.<<<oooo."
@@ -100,7 +100,7 @@ test "the preview closes up at the ninth ogham letter, and that stone is kept li
   expect stacked(tab) == "3 5" and tab.texts(css(".piece > .sr-only")) == left_as
 }
 
-test "each mistake is explained, and there's no link until it's mended" {
+test "the workshop explains each mistake, and gives no link until it's mended" {
   (typed_word, typed_clue, message) = each(
     ("", "", "Type a word of 2 to 10 letters."),
     ("a", "", "Type a word of 2 to 10 letters."),

@@ -29,7 +29,7 @@ test "an accent may follow its vowel" {
   expect letters_of("n\u{301}a") fails NoSuchLetter { .. }
 }
 
-test "no other letter of English can be typed" {
+test "the English letters that ogham lacks can't be typed" {
   character = each('j', 'k', 'p', 'v', 'w', 'x', 'y')
   expect letters_of("a{Char(character)}") fails NoSuchLetter { character: Char(character) }
 }

@@ -41,11 +41,11 @@ fn can_be_restored(gift: Gift) -> Bool {
 
 test "every gift can be restored" (gift: Gift) { expect can_be_restored(gift) }
 
-test "so can the smallest, the tallest and the most repetitive" {
+test "the smallest, tallest and most repetitive spaced words can be restored" {
   expect can_be_restored(Gift(each("ab", tallest_spaced_word, "iiiiiiii", "aaaaaaaa"), "A clue"))
 }
 
-test "and the smallest, the tallest and the most repetitive of those that are carved close" {
+test "the smallest, tallest and most repetitive close words can be restored" {
   word =
     each("ababababa", tallest_close_word, "nqrinqrinq", "aaaaaaaaaa", "mgmgmgmgmg", "ng".repeat(10))
   expect can_be_restored(Gift(word, "A clue"))
@@ -115,7 +115,7 @@ test "a link that has been sent still gives the puzzle that it gave then" {
 }
 
 // A few links could miss a small change, such as to the odds that a fragment is turned.
-test "so do 400 more, of every length up to 8" {
+test "400 recorded links of 2 to 8 letters still give the puzzles that they first gave" {
   var puzzles = ""
   for number in 0..400 {
     letters = List.filled_by(2 + number % 7, at => Letter.all[(number + at * (number / 20)) % 20])
@@ -128,7 +128,7 @@ test "so do 400 more, of every length up to 8" {
 }
 
 // These were recorded when the workshop first took such words.
-test "and 400 of 9 or 10 letters" {
+test "400 recorded links of 9 or 10 letters still give the puzzles that they first gave" {
   var puzzles = ""
   for number in 0..400 {
     letters = List.filled_by(9 + number % 2, at => Letter.all[(number + at * (number / 20)) % 20])

@@ -6,7 +6,7 @@ test "each grade has stones from 1 to 500" {
   }
 }
 
-test "nothing else names a stone" {
+test "only a grade, a hyphen and a plain number from 1 to 500 name a stone" {
   code = each(
     "hard-0",
     "hard-501",

@@ -37,19 +37,20 @@ fn expect_hints_to_restore(puzzle: Puzzle, muddle: [(u8, Bool)]) {
   expect next_hint(board, puzzle.answers) is none
 }
 
-test "following the hints restores any stone from any muddle, in a hint for each fragment" (
+test "the hints restore any practice stone from any muddle, in a hint for each fragment" (
   choice: u8,
   muddle: List<(u8, Bool)>,
 ) {
   expect_hints_to_restore(stones[choice % 12], muddle)
 }
 
-test "it restores any carved stone too" (gift: Gift, muddle: List<(u8, Bool)>) {
+test "the hints restore any carved stone from any muddle" (gift: Gift, muddle: List<(u8, Bool)>) {
   expect_hints_to_restore(gift.puzzle(), muddle)
 }
 
-// Their fragments look alike, or are the same upside down, so they can be raised in many ways.
-test "and those that are the most repetitive" {
+// These words' fragments look alike, or are the same upside down, so they can be raised in many
+// ways.
+test "the hints restore the most repetitive carved stones" {
   word = each(
     "aa",
     "mmm",
@@ -72,11 +73,14 @@ test "and those that are the most repetitive" {
   }
 }
 
-test "it restores any quarry stone" (address: Address, muddle: List<(u8, Bool)>) {
+test "the hints restore any quarry stone from any muddle" (
+  address: Address,
+  muddle: List<(u8, Bool)>,
+) {
   expect_hints_to_restore(puzzle_at(address), muddle)
 }
 
-test "and every one of them, with all its fragments stacked" {
+test "the hints restore each of the 1,500 quarry stones, with all its fragments stacked" {
   set_time_limit(120s)
   var rng = random.new(1)
   for grade in Grade.all {

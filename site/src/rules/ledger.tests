@@ -40,7 +40,7 @@ test "the next stone goes round to the start, until the grade is finished" {
   expect ledger.next_broken(:easy, 0) == Address { grade: :easy, number: 1 }
 }
 
-test "it's saved in the form that browsers already hold" {
+test "the quarry's progress is saved in the form that browsers already hold" {
   var ledger = Ledger()
   ledger.note_hint(Address { grade: :hard, number: 37 })
   ledger.note_restored(Address { grade: :easy, number: 1 })

@@ -125,7 +125,7 @@ fn stones_of(grade: Grade) -> List<Puzzle> {
   List.filled_by(500, at => puzzle_at(Address { grade, number: at + 1 }))
 }
 
-test "every stone can be restored, and is all that its grade promises" {
+test "every quarry stone can be restored, and is all that its grade promises" {
   set_time_limit(120s)
   for grade in Grade.all {
     for stone in stones_of(grade) { expect_as_promised(grade, stone) }
@@ -157,7 +157,7 @@ test "an address gives the stone that it always gave" {
       + "slope >>.oo horns"
 }
 
-test "so do all 1,500" {
+test "all 1,500 addresses give the stones that they always gave" {
   set_time_limit(120s)
   stones = Grade.all.flat_map(grade => stones_of(grade)).map(written)
   expect codec.hex(sha256.sha256(stones.join("\n")))
