@@ -81,3 +81,16 @@ test "a gift outranks a quarry stone, which outranks a practice stone" {
   tab.click("Stone 4")
   expect tab.texts(css("nav [aria-current]")) == ["4"]
 }
+
+test "the tab's title names what opened, and stone 13 opens the first that's still broken" {
+  tab = open_tab("/?stone=1")
+  raise(tab, moves_for_stone(1))
+  for (query, opened) in [
+    ("stone=13", "Head over Heels"),
+    ("quarry=easy-03", "No such stone"),
+    (cat_query, "A stone for you"),
+  ] {
+    tab.visit("/?{query}")
+    expect tab.title() == "{opened} · The Broken Ogham Stone"
+  }
+}

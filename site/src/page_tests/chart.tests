@@ -1,6 +1,7 @@
 // The alphabet chart.
 import test_tabs { css, open_tab, wait }
-import ../testing/player { raise }
+import ../testing/player { open_window, raise }
+import ../testing/ruler { foot, is_within_sides }
 
 with test_tabs
 
@@ -42,4 +43,20 @@ test "on a small phone, the chart's slanting letters line up with the others" {
   n = tab.bounding_box(css(".sheet [data-letter=n]"))
   r = tab.bounding_box(css(".sheet [data-letter=r]"))
   expect (r.x - n.x).abs() < 1.0 and (r.width - n.width).abs() < 1.0
+}
+
+test "in a short, wide window, the chart scrolls in its panel and the stone stays still" {
+  tab = open_window("stone=12", 1366, 650)
+  raise(tab, [1, 2, 3, 4, 5, 6])
+  wait(1s)
+  (at_rest, panel) = (foot(tab), tab.bounding_box(css(".chart")))
+  hidden = tab.bounding_box(css("[data-letter=i]"))
+  expect hidden.y + hidden.height > panel.y + panel.height
+
+  tab.scroll_by(css(".chart"), 0.0, 5000.0)
+  wait(1s)
+  shown = tab.bounding_box(css("[data-letter=i]"))
+  expect panel.y <= shown.y and shown.y + shown.height <= panel.y + panel.height
+  expect is_within_sides(shown, panel, 0.0)
+  expect tab.bounding_box(css(".chart")) == panel and foot(tab) == at_rest
 }

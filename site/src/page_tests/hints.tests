@@ -27,6 +27,16 @@ test "a hint lights its fragment, and stays until it has been followed" {
   expect is_restored(tab) and hint(tab) == "" and tab.is_disabled("Hint")
 }
 
+test "a hint follows the moves that another tab makes, and doesn't show there" {
+  (one, other) = (open_tab("/?stone=2"), open_tab("/?stone=2"))
+  one.click("Hint")
+  expect hint(one) == "Fragment 3 goes at the bottom, the other way up."
+  other.click("Turn fragment 3 over")
+  expect hint(one) == "Fragment 3 goes at the bottom." and hint(other) == ""
+  raise(other, [3])
+  expect reading(one) == "B O" and hint(one) == ""
+}
+
 test "a hint notices a stone that's upside down, and a stray on top of an answer" {
   tab = open_tab("/?stone=9")
   raise(tab, [-4, -1, 5, 3])

@@ -6,10 +6,12 @@ import ../testing/samples { moves_for, quarry_stone }
 
 with test_tabs
 
+const notice_words = "Your changes couldn't be saved on this device."
+
 // The notice says so from inside the window, and covers nothing that matches.
 fn expect_notice_clear_of(tab: BrowserTab, selector: Str, width: Int, height: Int) {
   wait(1s)
-  expect tab.is_visible("Your changes couldn't be saved on this device.")
+  expect tab.is_visible(notice_words)
   notice = tab.bounding_box(css("#notices"))
   expect is_in_window(notice, width, height)
   expect tab.bounding_boxes(css(selector)).filter(box => box.overlaps(notice)) == []
@@ -55,4 +57,22 @@ test "at any size, the notice covers no control and nothing that the game says" 
     needed = ".page :is(a, button, .panel, .fragment, .hint p):not(#notices *)"
     expect_notice_clear_of(tab, needed, width, height)
   }
+}
+
+// The title is transparent while #notices has a paragraph. No test can see that, so this counts
+// them.
+test "the notice takes the title's place until it's dismissed" {
+  tab = open_phone("stone=1")
+  tab.set_storage_full(true)
+  title = tab.bounding_box(css("h1"))
+  raise(tab, [2])
+  wait(1s)
+  expect tab.is_visible(notice_words) and tab.bounding_box(css("#notices")).overlaps(title)
+  expect tab.count(css("#notices p")) == 1
+
+  tab.tap("Dismiss")
+  wait(1s)
+  expect not tab.is_visible(notice_words) and tab.count(css("#notices p")) == 0
+  expect tab.texts(css("h1")) == ["The Broken Ogham Stone"] and tab.bounding_box(css("h1")) == title
+  expect reading(tab) == "S"
 }

@@ -1,15 +1,12 @@
 // The stone stays where it is, whatever it reads.
-import test_tabs { BoundingBox, BrowserTab, css, open_tab, wait }
+import test_tabs { BrowserTab, css, open_tab, wait }
 import ../testing/player { hold_over, open_phone, open_window, raise, reading, stacked, verdict }
-import ../testing/ruler { expect_all_in_view, is_within_sides, windows }
+import ../testing/ruler { expect_all_in_view, foot, is_within_sides, windows }
 import ../testing/samples {
   gift_query, moves_for_stone, tallest_spaced_word, widest_clue, widest_moves, widest_word,
 }
 
 with test_tabs
-
-// The grass round the stone's foot, which is there even while a gap is held open at the bottom.
-fn foot(tab: BrowserTab) -> BoundingBox { tab.bounding_box(css(".foot")) }
 
 fn letters(tab: BrowserTab) -> Text { tab.texts(css(".letters li")).join(" ") }
 

@@ -1,8 +1,9 @@
 // What a second tap does, once a first has picked a fragment up.
 import test_tabs { BrowserTab, css, open_tab, wait }
+import ../testing/onlooker { from_the_ground }
 import ../testing/player {
   Pointer, is_restored, look_at, loose, numbers, open_window, raise, reading, stacked, tap_at,
-  tap_on, verdict,
+  tap_on, tap_point, verdict,
 }
 
 with test_tabs
@@ -54,6 +55,14 @@ test "a tap on either side of a join puts a fragment in that join" {
   expect verdict(tab) == "2 joins don't fit."
 }
 
+test "a click beside the stone goes by its height" {
+  tab = open_stacked(:mouse, 1, [2, 3])
+  tap_on(tab, :mouse, "Move fragment 1")
+  lowest = from_the_ground(tab, ".stone .fragment")[0]
+  tap_point(tab, :mouse, lowest.x - 90.0, lowest.y + lowest.height * 0.25)
+  expect stacked(tab) == "2 1 3" and reading(tab) == "S U N" and is_restored(tab)
+}
+
 // The fragments differ in height, and bad joins hold them apart. Each tap on one is near its
 // middle.
 test "any fragment, loose or stacked, lands at any place on the stone that's tapped" {
@@ -87,6 +96,27 @@ test "any fragment, loose or stacked, lands at any place on the stone that's tap
       expect stacked(tab) == numbers(stack)
     }
   }
+}
+
+test "a tap on a loose fragment puts a stacked one in its place in the tray, as one move" {
+  tab = open_stacked(:finger, 12, [6, 2, 5])
+  tap_on(tab, :finger, "Move fragment 2")
+  tap_on(tab, :finger, "Move fragment 3")
+  expect stacked(tab) == "6 5" and reading(tab) == "O M O G"
+  expect verdict(tab) == "1 join doesn't fit." and loose(tab) == "1 2 3 4 7"
+  tab.tap("Undo")
+  expect reading(tab) == "O M M E G"
+}
+
+test "Turn the stone does what it says, and the tapped fragment is let go" {
+  tab = open_stacked(:finger, 5, [2, 4, 1])
+  expect reading(tab) == "R E U"
+  tap_on(tab, :finger, "Move fragment 3")
+  expect tab.texts(css(".lifted .number")) == ["3"]
+  tap_on(tab, :finger, "Turn the stone")
+  expect stacked(tab) == "1 4 2" and reading(tab) == "U E R"
+  expect verdict(tab) == "The breaks fit so far."
+  expect loose(tab) == "3" and tab.count(css(".lifted")) == 0
 }
 
 test "another fragment's button does what it says, and the tapped one is let go" {

@@ -116,6 +116,19 @@ test "the workshop explains each mistake, and gives no link until it's mended" {
   expect tab.value("Word") == typed_word
 }
 
+test "the preview shows what it can of a word that's refused, and Close keeps the word" {
+  tab = carve_word("salamanders", "")
+  expect tab.texts(css(".flaw")) == ["A stone has room for only 10 letters."]
+  expect previewed(tab) == "S A L A M A N D E R"
+  tab.type("Word", "Kate")
+  expect tab.count(css(".preview .fragment")) == 1 and tab.count(css(".preview .cut")) == 0
+
+  tab.click("Close")
+  expect tab.count(css("dialog")) == 0
+  tab.click("Carve your own")
+  expect tab.value("Word") == "Kate"
+}
+
 test "a pasted clue that's too long is kept whole, and the workshop says that it's too long" {
   pasted =
     "It sleeps all day by the fire, it hunts all night in the barn, and the one thing that it "

@@ -47,11 +47,10 @@ pub fn hold_over(tab: BrowserTab, number: Int, target: Str, y: F64) {
 
 pub type Pointer = finger | mouse
 
-// Taps at this height in the window, in line with the middle of the target.
-pub fn tap_at(tab: BrowserTab, pointer: Pointer, target: Str, y: F64) {
-  box = tab.bounding_box(target)
+// Taps this point of the window, which has to be on the field.
+pub fn tap_point(tab: BrowserTab, pointer: Pointer, x: F64, y: F64) {
   field = tab.bounding_box(css(".field"))
-  (across, down) = (box.x + box.width / 2.0 - field.x, y - field.y)
+  (across, down) = (x - field.x, y - field.y)
   match pointer {
     :finger => {
       tab.finger_down(css(".field"), across, down)
@@ -65,6 +64,12 @@ pub fn tap_at(tab: BrowserTab, pointer: Pointer, target: Str, y: F64) {
   }
 
   wait(600ms)
+}
+
+// Taps at this height in the window, in line with the middle of the target.
+pub fn tap_at(tab: BrowserTab, pointer: Pointer, target: Str, y: F64) {
+  box = tab.bounding_box(target)
+  tap_point(tab, pointer, box.x + box.width / 2.0, y)
 }
 
 // Taps a control this far down it, where 0 is its top and 1 is its foot.

@@ -7,6 +7,9 @@ pub const windows = [
   (1920, 1080),
 ]
 
+// The grass round the stone's foot, which is there even while a gap is held open at the bottom.
+pub fn foot(tab: BrowserTab) -> BoundingBox { tab.bounding_box(css(".foot")) }
+
 pub fn is_in_window(box: BoundingBox, width: Int, height: Int) -> Bool {
   0.0 <= box.x < box.x + box.width <= F64(width)
     and 0.0 <= box.y <= box.y + box.height <= F64(height)
