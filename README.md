@@ -160,4 +160,4 @@ Every reading that a practice stone's fragments can give with their breaks fitti
 
 A quarry stone isn't stored. rules/quarry.stet makes it from its address, by drawing from a fixed seed until a stone passes its grade's checks. So its words, its draws and its checks must all stay as they are.
 
-The page uses Stet's look, extra/sortable, extra/undo, icons, and the dialog, toasts, tooltips and shortcuts widgets. It leaves extra/data_table, since the alphabet chart is a fixed grid of pictures and the quarry a list of three grades, with nothing to sort or filter, and widgets/tabs, since each stone has an address and so is chosen by a link. extra/sortable expects a list that grows downward, and a stone grows upward. So views/second_tap.stet and views/drag_entry.stet steer it, by sending it events of their own. That's the page's only use of the browser's Navigation port. It rests on how that part behaves today, which tapping.tests and steadiness.tests check.
+The page uses Stet's look, extra/sortable, extra/undo, icons, and the dialog, toasts, tooltips and shortcuts widgets. It leaves extra/data_table, since the alphabet chart is a fixed grid of pictures and the quarry a list of three grades, with nothing to sort or filter, and widgets/tabs, since each stone has an address and so is chosen by a link. extra/sortable expects a list that grows downward, and a stone grows upward. So steering.stet steers it, by sending it events of its own. That's the page's only use of the browser's Navigation port. It rests on how that part behaves today, which tapping.tests and steadiness.tests check.

@@ -1,6 +1,5 @@
 // The state of one stone, and the moves that change it.
 import storage
-import extra/sortable
 import extra/undo
 import ./rules/arrangement { Arrangement }
 import ./rules/board { Board, Piece, Place, fragments_of }
@@ -8,10 +7,7 @@ import ./rules/hints { Hint, next_hint }
 import ./rules/progress { Restoration }
 import ./rules/puzzle { Puzzle }
 import ./rules/stack { Verdict, groups_of, judge }
-
-// The two lists that pieces move between, from left to right as the arrow keys expect.
-pub const tray_list = 0
-pub const stack_list = 1
+import ./steering { Move, steering }
 
 // What the last move turned over, which is drawn spinning into place.
 pub type Turned = nothing | piece(Int) | stack
@@ -28,18 +24,10 @@ pub helper play(puzzle: Puzzle, name: Str, on.restore: Restoration, on.hint) {
   pub var just_turned = Turned.nothing
   pub var hint: Hint? = none
 
-  // The page lists the stack from the top down.
-  live lists = [@board.tray, @board.stack.reversed()]
-
-  pub live sorter = sortable.board(
-    @lists,
-    piece => piece.number,
-    piece => "fragment {piece.number}",
-    on.move: move(value.id, place_of(value, @board)),
-  )
+  pub live lists = steering(@board, on.move: move(value.number, value.to))
 
   // The stack as it will be if the piece that's being held is dropped where it is.
-  pub live shown: List<Piece> = stack_after(@sorter.planned, @board)
+  pub live shown: List<Piece> = stack_after(@lists.planned, @board)
   pub live groups = groups_of(fragments_of(@shown))
   pub live verdict: Verdict = judge(fragments_of(@shown), puzzle.answers)
 
@@ -114,13 +102,7 @@ pub helper play(puzzle: Puzzle, name: Str, on.restore: Restoration, on.hint) {
   }
 }
 
-fn place_of(move: sortable.Move<Int>, board: Board) -> Place {
-  if move.to.list == tray_list { return :in_tray(move.to.index) }
-  others = board.stack.count(piece => piece.number != move.id)
-  :in_stack(others - move.to.index)
-}
-
-fn stack_after(planned: sortable.Move<Int>?, take board: Board) -> List<Piece> {
-  if planned is some(move) { board.move(move.id, place_of(move, board)) }
+fn stack_after(planned: Move?, take board: Board) -> List<Piece> {
+  if planned is some(move) { board.move(move.number, move.to) }
   board.stack
 }

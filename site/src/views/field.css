@@ -64,50 +64,12 @@ section { position: relative }
   color: var(--chalk);
 }
 
-/* The sortable lists lose their boxes, and each row's handle is spread over its fragment. */
-section :global(.sortable) { display: flex; flex: 1; flex-direction: column; margin: 0; padding: 0 }
-.stone :global(.sortable) { align-items: center; justify-content: end; gap: 0 }
-
-.tray :global(.sortable) {
+.tray > :global(ul) {
   gap: calc(42 * var(--unit));
   width: calc(200 * var(--unit) + 2 * (var(--button) + var(--button-gap)));
   padding-block: calc(24 * var(--unit));
 }
 
-section :global(.sortable-row), section :global(.sortable-gap) {
-  flex: none;
-  width: calc(200 * var(--unit));
-  min-height: 0;
-  padding: 0;
-  border: 0;
-  background: none;
-  box-shadow: none;
-  overflow: visible;
-}
-
-section :global(.sortable-row:not(.lifted)) { position: relative }
-section :global(.sortable-row.lifted) { filter: drop-shadow(0 10px 12px #000a) }
-
-section :global(.sortable-gap) {
-  /* With no slack for rounding, a fragment that's held just between two places would flicker. */
-  margin-block: 1px;
-  border-radius: 8px;
-  background: #f3cd7a28;
-  outline: 2px dashed #f3cd7a90;
-  outline-offset: -2px;
-}
-
-section :global(.sortable-handle) {
-  position: absolute;
-  inset: 0;
-  z-index: 1;
-  width: 100%;
-  height: 100%;
-  margin: 0;
-  background: none;
-}
-
-section :global(.sortable-handle::before) { content: none }
 section :global(.sortable-handle:hover) + .piece .body { filter: brightness(1.12) }
 section :global(.lifted) :is(.buttons, .annotations) { display: none }
 

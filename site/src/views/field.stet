@@ -1,16 +1,14 @@
 // The hillside, where the loose fragments lie and the stone is raised.
 import icons { Icon }
-import extra/sortable
 import ../drawing/landscape { Tussock }
 import ../drawing/margin
 import ../drawing/shapes
 import ../drawing/stone { FragmentPicture }
-import ../play { play, stack_list, tray_list }
+import ../play { play }
 import ../rules/board { Piece, fragments_of }
+import ../steering { PieceList, id_of_piece }
 import ../wording { describe_fragment, describe_hint }
 import ./annotations { Annotations }
-import ./drag_entry { DragEntry }
-import ./second_tap { SecondTap }
 
 // `children` go on the grass, under the stone.
 pub view Field(game: play, children: view()) {
@@ -30,20 +28,20 @@ pub view Field(game: play, children: view()) {
   >
     <section class="tray panel">
       <h2>"Fragments"</h2>
-      <sortable.Column board={game.sorter} index={tray_list} label="the loose fragments">
-        view row(piece) {
+      <PieceList lists={game.lists} side={:tray}>
+        view piece_row(piece) {
           <PieceRow game={game} piece={piece} is_stacked={false}/>
         }
-      </sortable.Column>
+      </PieceList>
       if game.board.tray.is_empty() { <p class="note">"They're all on the stone."</p> }
     </section>
     <section class="stone">
       <h2 class="sr-only">"The stone"</h2>
-      <sortable.Column board={game.sorter} index={stack_list} label="the stone">
-        view row(piece) {
+      <PieceList lists={game.lists} side={:stone}>
+        view piece_row(piece) {
           <PieceRow game={game} piece={piece} is_stacked={true}/>
         }
-      </sortable.Column>
+      </PieceList>
       <div class="foot"><Tussock/></div>
       if game.shown.is_empty() {
         <p class="note">"Drag a fragment here to start the stone."</p>
@@ -53,8 +51,6 @@ pub view Field(game: play, children: view()) {
     <div id="hint" class="hint" role="status">
       if game.hint is some(hint) { <p>{describe_hint(hint)}</p> }
     </div>
-    <SecondTap game={game}/>
-    <DragEntry game={game}/>
   </div>
 }
 
@@ -65,7 +61,7 @@ view PieceRow(game: play, piece: Piece, is_stacked: Bool) {
   live position = game.shown.find_where(other => other.number == @number)
 
   <div
-    id="piece-{@number}"
+    id={id_of_piece(@number)}
     class="piece"
     class.hinted={game.hint?.subject() == @number}
     style.--lift={lift_under(game.board.stack, @number)}
