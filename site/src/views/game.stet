@@ -7,6 +7,7 @@ import ../rules/progress { Restoration }
 import ../rules/puzzle { Puzzle }
 import ./chart { Chart }
 import ./field { Field }
+import ./hint { scroll_to_hint }
 import ./reading { Reading }
 import ./toolbar { Toolbar }
 
@@ -18,7 +19,7 @@ pub view Game(puzzle: Puzzle, name: Str, children: view(), on.restore: Restorati
 
   // A hint counts against the player, so it mustn't be left outside a window that scrolls.
   fn show_hint() {
-    Window.scroll_into_view("hint")
+    scroll_to_hint()
     on.hint()
   }
 
