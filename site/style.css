@@ -45,6 +45,17 @@ dialog h2 {
   background: var(--panel);
 }
 
+/* A phone has no room for these words, so there they're kept for screen readers alone. */
+@media (width < 700px) {
+  .unseen-on-phone {
+    position: absolute;
+    width: 1px;
+    height: 1px;
+    overflow: hidden;
+    clip-path: inset(50%);
+  }
+}
+
 @media (prefers-reduced-motion: reduce) {
   *, ::before { animation: none !important; transition: none !important }
 }

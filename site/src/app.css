@@ -53,15 +53,6 @@ body:has(:global(#notices p)) h1 { opacity: 0 }
   .actions { gap: 2px }
   .actions button { height: 34px; min-height: 0; padding-inline: 9px }
   .lost { box-sizing: border-box; width: calc(100% - 20px) }
-
-  /* The buttons' words are kept for screen readers. */
-  .actions span {
-    position: absolute;
-    width: 1px;
-    height: 1px;
-    overflow: hidden;
-    clip-path: inset(50%);
-  }
 }
 
 /* A pick and a hammer look alike, so the quarry keeps its word wherever there's room. */

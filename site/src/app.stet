@@ -35,16 +35,16 @@ view Layout(children: view()) {
       <Picker current={if @is_practicing { journey.number } else { none }}/>
       <div class="actions">
         <button class="ghost" on.click={@is_reading_help = true}>
-          <Icon name={icons.book_open}/><span>"How to play"</span>
+          <Icon name={icons.book_open}/><span class="unseen-on-phone">"How to play"</span>
         </button>
         <button
           class={if @is_practice_over { "primary" } else { "ghost" }}
           on.click={@is_in_quarry = true}
         >
-          <Icon name={icons.pickaxe}/><span class="kept">"Quarry"</span>
+          <Icon name={icons.pickaxe}/><span class="unseen-on-phone kept">"Quarry"</span>
         </button>
         <button on.click={@is_carving = true}>
-          <Icon name={icons.hammer}/><span>"Carve your own"</span>
+          <Icon name={icons.hammer}/><span class="unseen-on-phone">"Carve your own"</span>
         </button>
       </div>
     </header>

@@ -26,9 +26,8 @@ main {
 .advice p { grid-area: 1 / 1; margin: 0 }
 .unseen { visibility: hidden }
 
-.sheet { padding: 14px 16px }
+.sheet { --close-inset: 8px; padding: 14px 16px }
 .sheet::backdrop { background: none; backdrop-filter: none }
-.close { position: absolute; top: 8px; right: 8px }
 
 .onward { display: flex; flex-wrap: wrap; align-items: center; gap: 6px 12px; margin-top: 10px }
 

@@ -1,11 +1,11 @@
 // One stone, with everything that's needed to restore it.
-import icons { Icon }
 import widgets/dialog
 import ../drawing/landscape { Landscape }
 import ../play { play }
 import ../rules/progress { Restoration }
 import ../rules/puzzle { Puzzle }
 import ./chart { Chart }
+import ./close_button { CloseButton }
 import ./field { Field }
 import ./hint { scroll_to_hint }
 import ./reading { Reading }
@@ -53,9 +53,7 @@ pub view Game(puzzle: Puzzle, name: Str, children: view(), on.restore: Restorati
         on.close={@is_chart_open = false}
       >
         <div><Chart groups={@game.groups}/></div>
-        <button class="ghost close" aria-label="Close" on.click={@is_chart_open = false}>
-          <Icon name={icons.x}/>
-        </button>
+        <CloseButton on.close={@is_chart_open = false}/>
       </dialog.Sheet>
     }
   </main>

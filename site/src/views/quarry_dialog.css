@@ -1,5 +1,4 @@
 .quarry { width: min(560px, 100vw - 24px); max-width: none }
-.close { position: absolute; top: 10px; right: 10px }
 h3 { margin: 0; font: 500 1.2rem var(--font-heading) }
 p { margin: 0; color: var(--mist) }
 h2 + p { margin-block: 8px }

@@ -1,10 +1,10 @@
 // The dialog in which a player sees how each grade is going, and takes a stone from it.
-import icons { Icon }
 import widgets/dialog
 import ../journey
 import ../rules/grades { Grade, stones_in_grade }
 import ../rules/quarry { title_of }
 import ../wording { describe_finished, describe_grade }
+import ./close_button { CloseButton }
 
 pub view QuarryDialog(on.close) {
   <dialog.Dialog class="quarry" aria-label="The quarry" on.close={on.close()}>
@@ -15,9 +15,7 @@ pub view QuarryDialog(on.close) {
     <ul class="list">
       for grade in Grade.all { <GradeRow grade={grade} on.choose={on.close()}/> }
     </ul>
-    <button class="ghost close" aria-label="Close" on.click={on.close()}>
-      <Icon name={icons.x}/>
-    </button>
+    <CloseButton on.close={on.close()}/>
   </dialog.Dialog>
 }
 

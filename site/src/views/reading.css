@@ -47,7 +47,6 @@
 
 /* This keeps one height whatever it says, so that the stone above it stays still. */
 @media (width < 700px) {
-  h2 { position: absolute; width: 1px; height: 1px; overflow: hidden; clip-path: inset(50%) }
   .letters { flex-wrap: nowrap; gap: 2px; min-height: 28px; margin: 1px 0 3px }
 
   .letters li, .letters:empty::before {

@@ -7,7 +7,7 @@ import ../wording { describe_stack }
 
 pub view Reading(game: play, puzzle: Puzzle) {
   <section class="reading" data-verdict={game.verdict.name}>
-    <h2>"The stone reads"</h2>
+    <h2 class="unseen-on-phone">"The stone reads"</h2>
     <div role="status">
       <ol class="letters" style.--characters={max(1, spell(game.groups).size)}>
         for at, group in game.groups key at {

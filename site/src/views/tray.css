@@ -34,5 +34,4 @@
 
 @media (width < 700px) {
   .tray { margin-block: 0; padding: 0 4px; border-radius: 12px }
-  h2 { position: absolute; width: 1px; height: 1px; overflow: hidden; clip-path: inset(50%) }
 }

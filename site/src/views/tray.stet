@@ -5,7 +5,7 @@ import ./piece { PieceRow }
 
 pub view Tray(game: play) {
   <section class="tray panel" class.faded={game.is_restored}>
-    <h2>"Fragments"</h2>
+    <h2 class="unseen-on-phone">"Fragments"</h2>
     <PieceList lists={game.lists} side={:tray}>
       view piece_row(piece) {
         <PieceRow game={game} piece={piece} is_stacked={false}/>

@@ -3,7 +3,6 @@
 .stack { justify-content: start; align-content: start }
 p { margin: 0; color: var(--mist) }
 .flaw { color: var(--gold) }
-.close { position: absolute; top: 10px; right: 10px }
 
 .preview {
   display: grid;

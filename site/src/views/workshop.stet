@@ -13,6 +13,7 @@ import ../rules/gift { Flaw, Gift, longest_word }
 import ../rules/ogham { Letter }
 import ../wording { describe_flaw }
 import ./annotations { Annotations }
+import ./close_button { CloseButton }
 
 data Typed { word: Text = "", clue: Text = "" }
 Typed is Json
@@ -60,9 +61,7 @@ pub view Workshop(on.close) {
           :flawed(flaw) => <p class="flaw" role="status">{describe_flaw(flaw)}</p>
           :ready(code) => <Sharing code={code} on.play={on.close()}/>
         }
-        <button class="ghost close" aria-label="Close" on.click={on.close()}>
-          <Icon name={icons.x}/>
-        </button>
+        <CloseButton on.close={on.close()}/>
       </div>
     </div>
   </dialog.Dialog>
