@@ -6,10 +6,10 @@ header {
   justify-content: space-between;
   gap: 6px 20px;
   box-sizing: border-box;
-  max-width: 1320px;
-  min-height: 68px;
+  max-width: var(--page-width);
+  min-height: var(--header-height);
   margin-inline: auto;
-  padding-inline: 20px;
+  padding-inline: var(--gutter);
 }
 
 h1 { margin: 0; font-size: 1.55rem; font-weight: 500; letter-spacing: 0.01em }
@@ -17,13 +17,25 @@ h1 { margin: 0; font-size: 1.55rem; font-weight: 500; letter-spacing: 0.01em }
 
 /* A notice, such as that a save failed, takes the title's place, where it covers nothing of use. */
 :global(#notices) {
-  inset: 3px auto auto max(4px, 50vw - 644px);
+  --title-left: calc((100vw - var(--page-width)) / 2 + var(--gutter));
+
+  /* The width that's left for the header's buttons, with the gutter and a gap before them. */
+  --actions-room: 176px;
+
+  /* It starts just before the title, but never at the very edge of the window. */
+  inset: 3px auto auto max(4px, var(--title-left) - 4px);
   box-sizing: border-box;
-  width: min(250px, 100vw - 176px);
+  width: min(250px, 100vw - var(--actions-room));
   padding: 0 6px 0 8px;
   border-radius: 8px;
   font-size: min(0.8rem, 3vw);
   line-height: 1.1;
+
+  /* Here the header is one row, with the title in its middle. */
+  @media (width >= 1100px) { top: calc((var(--header-height) - var(--notice-height)) / 2) }
+
+  /* Here the quarry's button has lost its word, as `.kept` has it below. */
+  @media (width < 360px) { --actions-room: 126px; font-size: 0.7rem }
 }
 
 :global(#notices p) { gap: 6px; margin-block: 2px }
@@ -32,16 +44,12 @@ body:has(:global(#notices p)) h1 { opacity: 0 }
 .lost { max-width: 26rem; margin: 15vh auto 0; padding: 24px; text-align: center }
 .lost p { margin: 0 0 16px }
 
-@media (width >= 1100px) {
-  :global(#notices) { top: 18px }
-}
-
 @media (1100px <= width < 1200px) {
   h1 { font-size: 1.3rem }
 }
 
 @media (width < 1100px) {
-  header { flex-wrap: wrap; column-gap: 6px; padding: 10px }
+  header { flex-wrap: wrap; column-gap: 6px; padding-block: 10px }
   header :global(nav) { order: 1; justify-content: center; width: 100% }
 }
 
@@ -52,14 +60,10 @@ body:has(:global(#notices p)) h1 { opacity: 0 }
   h1 { font-size: min(1.25rem, 4.6vw) }
   .actions { gap: 2px }
   .actions button { height: 34px; min-height: 0; padding-inline: 9px }
-  .lost { box-sizing: border-box; width: calc(100% - 20px) }
+  .lost { box-sizing: border-box; width: calc(100% - 2 * var(--gutter)) }
 }
 
 /* A pick and a hammer look alike, so the quarry keeps its word wherever there's room. */
 @media (360px <= width < 700px) {
   .actions .kept { position: static; width: auto; height: auto; clip-path: none }
-}
-
-@media (width < 360px) {
-  :global(#notices) { width: calc(100vw - 126px); font-size: 0.7rem }
 }

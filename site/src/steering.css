@@ -6,7 +6,7 @@
 
 .pieces :global(.sortable-row), .pieces :global(.sortable-gap) {
   flex: none;
-  width: calc(200 * var(--unit));
+  width: calc(var(--picture-width) * var(--unit));
   min-height: 0;
   padding: 0;
   border: 0;

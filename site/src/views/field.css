@@ -12,8 +12,11 @@
   --spare-height: 50px;
   --tray-spare-height: 84px;
 
-  --tray-unit: min(var(--largest-unit) * 0.8, (var(--field-height) - var(--tray-spare-height)) / (var(--full-height) + var(--pieces) * 42));
-  --stone-unit: min(var(--largest-unit), (var(--field-height) - var(--ground) - var(--spare-height)) / var(--tallest));
+  /* The room between loose fragments, in a picture's units. */
+  --tray-gap: 42;
+
+  --tray-unit: min(var(--largest-unit) * 0.8, (var(--field-height) - var(--tray-spare-height)) / (var(--full-height) + var(--pieces) * var(--tray-gap)));
+  --stone-unit: min(var(--largest-unit), (var(--field-height) - var(--foot-room) - var(--spare-height)) / var(--tallest));
 
   container-type: inline-size;
   display: grid;
@@ -29,14 +32,17 @@
     --button: 29px;
     --button-gap: 2px;
     --largest-unit: min((100vw - 146px) / 438, (100vw - 84px) / 516);
-    --ground: 10px;
 
-    /* Here a hint is above the field, and the tools have a row of their own. */
-    --spare-height: calc(12px + 44px);
-    --tray-spare-height: calc(6px + 44px);
+    /* Here a hint is above the field, so only the tools and a little headroom are spared. */
+    --spare-height: calc(12px + var(--tools-height));
+    --tray-spare-height: calc(6px + var(--tools-height));
     container-type: size;
     grid-template: "tray stone" minmax(0, 1fr) "tools tools" auto / auto minmax(0, 1fr);
   }
 
-  .tools { grid-area: tools; padding-block: 1px }
+  .tools {
+    --toolbar-button-height: calc(var(--tools-height) - 2 * 1px);
+    grid-area: tools;
+    padding-block: 1px;
+  }
 }

@@ -1,21 +1,23 @@
 main {
-  --field-height: max(36.25rem, 100dvh - 68px);
+  --field-height: max(36.25rem, 100dvh - var(--header-height));
+  --side-width: 392px;
+  --chart-margin: 20px;
   display: grid;
   grid-template:
     "hillside clue" auto
     "hillside desk" auto
-    "hillside chart" minmax(0, 1fr) / minmax(0, 1fr) 392px;
+    "hillside chart" minmax(0, 1fr) / minmax(0, 1fr) var(--side-width);
   align-items: start;
   gap: 10px;
   box-sizing: border-box;
-  max-width: 1320px;
+  max-width: var(--page-width);
   margin-inline: auto;
-  padding-inline: 20px;
+  padding-inline: var(--gutter);
 }
 
 .hillside { display: grid; grid-area: hillside; align-self: stretch }
 .desk { grid-area: desk }
-.chart { grid-area: chart; margin-bottom: 20px }
+.chart { grid-area: chart; margin-bottom: var(--chart-margin) }
 .clue { grid-area: clue; margin-top: 8px }
 
 .riddle { margin: 6px 0; font: italic 1.4rem / 1.25 var(--font-heading); overflow-wrap: anywhere }
@@ -35,7 +37,7 @@ main {
    reading needs more room, the chart gives way and scrolls. */
 @media (width >= 1100px) {
   main { height: var(--field-height) }
-  .chart { box-sizing: border-box; max-height: calc(100% - 20px); overflow-y: auto }
+  .chart { box-sizing: border-box; max-height: calc(100% - var(--chart-margin)); overflow-y: auto }
 }
 
 /* In one column, the landscape is only behind the stone. */
@@ -43,18 +45,19 @@ main {
   main {
     --field-height: max(520px, min(100svh - 250px, 700px));
     grid-template: "clue" "hillside" "desk" "chart" / minmax(0, 1fr);
-    padding-inline: 10px;
+
+    /* This leaves room for the way on, where that lies along the foot of the window. */
+    --chart-margin: 72px;
   }
 
-  .hillside { position: relative; margin-inline: -10px; padding-inline: 6px }
+  .hillside { position: relative; margin-inline: calc(-1 * var(--gutter)); padding-inline: 6px }
   .clue { margin-top: 0 }
   .riddle { font-size: 1.2rem }
-  .chart { margin-bottom: 72px }
   .onward { z-index: 3; justify-content: center }
 }
 
 @media (700px <= width < 1100px) {
-  main { grid-template: "clue clue" "hillside hillside" "desk chart" / 1fr 392px }
+  main { grid-template: "clue clue" "hillside hillside" "desk chart" / 1fr var(--side-width) }
 
   /* The desk may be below the window, and the way on shouldn't be missed. */
   .onward { position: fixed; inset: auto 0 0; padding: 10px; background: #0b1220 }
@@ -64,7 +67,6 @@ main {
 @media (width < 700px) {
   main {
     --field-height: 100cqh;
-    --ground: 56px;
     position: relative;
     flex: 1;
     grid-template: "clue" auto "hillside" minmax(340px, 1fr) "desk" auto / minmax(0, 1fr);
@@ -84,7 +86,7 @@ main {
   /* The way on is at the foot of the tray, which a restored stone leaves all but empty. */
   .onward {
     position: absolute;
-    inset: auto auto 52px 0;
+    inset: auto auto calc(var(--tools-height) + 8px) 0;
     grid-area: hillside;
     width: 132px;
     text-align: center;

@@ -5,8 +5,8 @@
   z-index: 2;
   pointer-events: none;
 
-  /* When it's scrolled to, it stops short of any notice at the top of the window. */
-  scroll-margin-block: 52px 8px;
+  /* When it's scrolled to, it stops short of the lowest that a notice can reach. */
+  scroll-margin-block: calc((var(--header-height) + var(--notice-height)) / 2 + 2px) 8px;
 }
 
 .hint p {

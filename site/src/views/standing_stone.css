@@ -3,7 +3,7 @@
   position: relative;
   display: flex;
   grid-area: stone;
-  padding-bottom: var(--ground);
+  padding-bottom: var(--foot-room);
 }
 
 .restored {
@@ -13,7 +13,7 @@
 
 .foot, .note {
   position: absolute;
-  inset: auto 0 var(--ground);
+  inset: auto 0 var(--foot-room);
   margin: 0 auto;
   pointer-events: none;
 }

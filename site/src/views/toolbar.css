@@ -7,7 +7,7 @@ button:hover:not(:disabled) { background: #ffffff1c }
 }
 
 @media (width < 700px) {
-  button { flex-basis: auto; height: 42px }
+  button { flex-basis: auto; height: var(--toolbar-button-height) }
 }
 
 @media (width >= 700px) {

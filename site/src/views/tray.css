@@ -10,8 +10,8 @@
 }
 
 .tray > :global(ul) {
-  gap: calc(42 * var(--unit));
-  width: calc(200 * var(--unit) + 2 * (var(--button) + var(--button-gap)));
+  gap: calc(var(--tray-gap) * var(--unit));
+  width: calc(var(--picture-width) * var(--unit) + 2 * (var(--button) + var(--button-gap)));
   padding-block: calc(24 * var(--unit));
 }
 

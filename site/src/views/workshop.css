@@ -13,7 +13,7 @@ p { margin: 0; color: var(--mist) }
   background: linear-gradient(#0d1526, #3d5470 88%, #15271f 88%);
 }
 
-.preview > div { position: relative; width: min(62%, 200 * 370px / var(--height)) }
+.preview > div { position: relative; width: min(62%, var(--picture-width) * 370px / var(--height)) }
 
 /* This leaves room for a second column of labels. */
 .crowded > div { max-width: 54% }
