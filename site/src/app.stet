@@ -26,13 +26,13 @@ var is_reading_help = false
 live gift_code = router.query("gift")
 live quarry_code = router.query("quarry")
 live is_practicing = @gift_code is none and @quarry_code is none
-live is_practice_over = journey.progress.next_broken(stones, 0) is none
+live is_practice_over = journey.practice.first_broken(stones) is none
 
 view Layout(children: view()) {
   <div class="page dark" on.keydown={hear_key(event)}>
     <header>
       <h1>"The Broken Ogham Stone"</h1>
-      <Picker current={if @is_practicing { journey.number } else { none }}/>
+      <Picker current={if @is_practicing { journey.practice_number } else { none }}/>
       <div class="actions">
         <button class="ghost" on.click={@is_reading_help = true}>
           <Icon name={icons.book_open}/><span class="unseen-on-phone">"How to play"</span>
@@ -69,17 +69,22 @@ view Home() at else in Layout {
       <NoSuchStone/>
     }
   } else {
-    <PracticeStone key={journey.number} number={journey.number}/>
+    <PracticeStone key={journey.practice_number} number={journey.practice_number}/>
   }
 }
 
 view PracticeStone(number: Int) {
   live puzzle = stones[number - 1]
-  live unfound = @puzzle.answers.size - journey.progress.count_found(@puzzle)
+  live unfound = @puzzle.answers.size - journey.practice.count_found(@puzzle)
 
   <title>"{@puzzle.title} · The Broken Ogham Stone"</title>
-  <Game puzzle={@puzzle} name="stone/{number}" on.restore={journey.record(value)} on.hint={}>
-    if journey.progress.next_broken(stones, number) is some(next) {
+  <Game
+    puzzle={@puzzle}
+    name="stone/{number}"
+    on.restore={journey.note_practice_restored(value)}
+    on.hint={}
+  >
+    if journey.practice.next_broken(stones, number) is some(next) {
       <a class="button primary" href="?stone={next}">"Next stone"</a>
     } else {
       <span>"All {stones.size} stones are standing."</span>
@@ -96,10 +101,10 @@ view QuarryStone(address: Address) {
   <Game
     puzzle={@puzzle}
     name="quarry/{address.code()}"
-    on.restore={journey.note_restored(address)}
-    on.hint={journey.note_hint(address)}
+    on.restore={journey.note_quarry_restored(address)}
+    on.hint={journey.note_quarry_hint(address)}
   >
-    if journey.ledger.next_broken(address.grade, address.number) is some(next) {
+    if journey.quarry.next_broken(address.grade, address.number) is some(next) {
       <a class="button primary" href="?quarry={next.code()}">"Next stone"</a>
     } else {
       <span>{describe_finished(address.grade)}</span>

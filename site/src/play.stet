@@ -4,8 +4,8 @@ import extra/undo
 import ./rules/arrangement { Arrangement }
 import ./rules/board { Board, Piece, Place, fragments_of }
 import ./rules/hints { Hint, next_hint }
-import ./rules/progress { Restoration }
 import ./rules/puzzle { Puzzle }
+import ./rules/restoration { Restoration }
 import ./rules/stack { Verdict, groups_of, judge }
 import ./steering { Move, steering }
 

@@ -2,8 +2,8 @@
 import widgets/dialog
 import ../drawing/landscape { Landscape }
 import ../play { play }
-import ../rules/progress { Restoration }
 import ../rules/puzzle { Puzzle }
+import ../rules/restoration { Restoration }
 import ./chart { Chart }
 import ./close_button { CloseButton }
 import ./field { Field }

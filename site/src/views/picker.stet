@@ -6,7 +6,7 @@ pub view Picker(current: Int?) {
   <nav aria-label="Practice stones">
     for at, stone in stones key at {
       number = at + 1
-      is_restored = journey.progress.has_restored(stone)
+      is_restored = journey.practice.has_restored(stone)
       <a
         href="?stone={number}"
         class.restored={is_restored}

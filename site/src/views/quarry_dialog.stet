@@ -20,8 +20,8 @@ pub view QuarryDialog(on.close) {
 }
 
 view GradeRow(grade: Grade, on.choose) {
-  live restored = journey.ledger.count_restored(grade)
-  live unaided = journey.ledger.count_unaided(grade)
+  live restored = journey.quarry.count_restored(grade)
+  live unaided = journey.quarry.count_unaided(grade)
 
   <li>
     <div>
@@ -29,7 +29,7 @@ view GradeRow(grade: Grade, on.choose) {
       <p>{describe_grade(grade)}</p>
       <p class="tally">"{@restored} restored, {@unaided} unaided"</p>
     </div>
-    if journey.ledger.next_broken(grade, 0) is some(lowest) {
+    if journey.quarry.first_broken(grade) is some(lowest) {
       <a class="button" href="?quarry={lowest.code()}" on.click={on.choose()}>
         "Open {title_of(grade)} {lowest.number}"
       </a>
