@@ -83,12 +83,6 @@ pub fn describe_hint(hint: Hint) -> Text {
   }
 }
 
-pub table describe_grade(grade: Grade) -> Str {
-  :easy     => "Words of 3 or 4 letters, in 3 or 4 fragments."
-  :middling => "Words of 5 or 6 letters, whose breaks fit in more than one way."
-  :hard     => "Words of 7 or 8 letters, with strays among the fragments."
-}
-
 pub fn describe_finished(grade: Grade) -> Text {
   "All {stones_in_grade} {grade.name} stones are standing."
 }

@@ -1,4 +1,5 @@
-// The quarry's grades, and the address that names each of its stones.
+// The quarry's grades, and the address that names each of its stones. recipes.stet says what each
+// grade is.
 import json { Json }
 
 pub type Grade = easy | middling | hard

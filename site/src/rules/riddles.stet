@@ -1,4 +1,4 @@
-// The quarry's words. A stone's number picks its word by position, and strays are cut from the
+// The quarry's words. A stone's number picks its word by position, and strays are taken from the
 // others, so adding, moving or changing one would change the stones that people already have.
 import ./grades { Grade }
 

@@ -2,8 +2,8 @@
 import widgets/dialog
 import ../journey
 import ../rules/grades { Grade, stones_in_grade }
-import ../rules/quarry { title_of }
-import ../wording { describe_finished, describe_grade }
+import ../rules/recipes { recipe_for }
+import ../wording { describe_finished }
 import ./close_button { CloseButton }
 
 pub view QuarryDialog(on.close) {
@@ -20,18 +20,19 @@ pub view QuarryDialog(on.close) {
 }
 
 view GradeRow(grade: Grade, on.choose) {
+  live recipe = recipe_for(grade)
   live restored = journey.quarry.count_restored(grade)
   live unaided = journey.quarry.count_unaided(grade)
 
   <li>
     <div>
-      <h3>{title_of(grade)}</h3>
-      <p>{describe_grade(grade)}</p>
+      <h3>{@recipe.title}</h3>
+      <p>{@recipe.summary}</p>
       <p class="tally">"{@restored} restored, {@unaided} unaided"</p>
     </div>
     if journey.quarry.first_broken(grade) is some(lowest) {
       <a class="button" href="?quarry={lowest.code()}" on.click={on.choose()}>
-        "Open {title_of(grade)} {lowest.number}"
+        "Open {@recipe.title} {lowest.number}"
       </a>
     } else {
       <p class="finished">{describe_finished(grade)}</p>
