@@ -1,37 +1,9 @@
-import ./fragment { notation, parse_fragment }
+import ./fragment { notation }
 import ./stack { reading_of }
+import ./typing { letters_of }
 
-test "scattering gives every order, with each fragment either way up" {
-  fragments = ["worn .> hill", "hill o< saw", "saw /. worn"].map(parse_fragment)
-  var seen = Set<List<Fragment>>()
-  for seed in 0..1000 {
-    var rng = random.new(seed)
-    seen.add(scatter(fragments, edit rng))
-  }
-
-  expect seen.size == 6 * 8
-}
-
-test "each of the twenty letters can be typed in either case, and each vowel with its accent" {
-  word = each(
-    "blfsnhdtcqmgngzraouei",
-    "BLFSNHDTCQMGNGZRAOUEI",
-    "blfsnhdtcqmgngzráóúéí",
-    "BLFSNHDTCQMGNGZRÁÓÚÉÍ",
-  )
-  expect letters_of(word) == Letter.all
-}
-
-// Some keyboards and pasted text give an accent as a character of its own, which looks the same.
-test "an accent may follow its vowel" {
-  expect letters_of("Sea\u{301}n") == [:s, :e, :a, :n]
-  expect letters_of("a\u{301}o\u{301}u\u{301}E\u{301}I\u{301}") == [:a, :o, :u, :e, :i]
-  expect letters_of("n\u{301}a") fails NoSuchLetter { .. }
-}
-
-test "the English letters that ogham lacks can't be typed" {
-  character = each('j', 'k', 'p', 'v', 'w', 'x', 'y')
-  expect letters_of("a{Char(character)}") fails NoSuchLetter { character: Char(character) }
+test "a carved stone reads as its word" (letters: List<Letter>) {
+  expect reading_of([carve(letters)]) == text_of(letters)
 }
 
 fn carved(word: Str) -> Text { notation(carve(letters_of(word))) }

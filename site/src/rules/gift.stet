@@ -2,11 +2,13 @@
 import codec
 import random
 import unicode
-import ./carving { carve, is_scattering, letters_of, scatter, shatter, text_of }
+import ./breaking { is_scattering, scatter, shatter }
+import ./carving { carve, text_of }
 import ./fragment { Fragment }
 import ./ogham { Letter }
 import ./puzzle { Puzzle }
 import ./stack { is_right }
+import ./typing { letters_of }
 
 // A longer word would make a stone too tall to see.
 pub const longest_word = 10
@@ -17,7 +19,8 @@ pub type Gift { letters: List<Letter>, clue: Text } where 2 <= letters.size <= l
 pub type Flaw = no_such_letter(Char) | too_short | too_long | no_clue | clue_too_long
 
 pub fn Gift.new(word: Str, clue: Str) -> Gift {
-  // No word of the right length is turned away, whatever its letters are.
+  // No word of the right length is turned away, whatever its letters are. The limits are bare
+  // numbers on purpose, so that a change to longest_word or longest_clue can't pass unnoticed.
   claim if letters_of(word) returns typed {
     succeeds == (2 <= typed.size <= 10 and 1 <= unicode.trim(clue).char_count() <= 100)
       and (if succeeds { result.letters == typed })
@@ -46,6 +49,8 @@ pub fn from_code(code: Str) -> Gift? {
 pub fn Gift.puzzle(self) -> Puzzle {
   claim never panics
   claim result.answers == [text_of(@letters)] and result.clue == @clue
+
+  // This is a bare number on purpose, so that the promise doesn't follow breaking.stet's limit.
   claim result.fragments.size <= 7
 
   // Nobody is sent a stone that can't be restored.

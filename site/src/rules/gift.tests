@@ -3,12 +3,6 @@ import ../testing/samples { tallest_close_word, tallest_spaced_word }
 import ./board { Board }
 import ./fragment { notation }
 import ./solver
-import ./stack { reading_of }
-
-test "a word is carved whatever its case and accents" {
-  expect letters_of(" SeÁn ") == [:s, :e, :a, :n]
-  expect letters_of("Ringo") == [:r, :i, :ng, :o]
-}
 
 test "a gift that can't be carved says why" {
   expect Gift("kate", "A name") fails Flaw.no_such_letter('k')
@@ -26,10 +20,6 @@ test "NG counts as one of a gift's letters, but as two in its answer" {
   expect Gift("strengthens", "What?").letters.size == 10
   expect Gift("ng".repeat(10), "Ten").letters.size == 10
   expect Gift("ng".repeat(10) + "a", "Eleven") fails Flaw.too_long
-}
-
-test "a carved stone reads as its word" (letters: List<Letter>) {
-  expect reading_of([carve(letters)]) == text_of(letters)
 }
 
 fn can_be_restored(gift: Gift) -> Bool {

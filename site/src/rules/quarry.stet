@@ -2,7 +2,8 @@
 // check here may change. quarry.tests has a record of all the stones.
 import random
 import ./board { Board, Piece, fragments_of }
-import ./carving { carve, letters_of, scatter }
+import ./breaking { scatter }
+import ./carving { carve }
 import ./fragment { Break, End, Fragment, turned_mark }
 import ./grades { Address, Grade }
 import ./ogham { Mark }
@@ -11,6 +12,7 @@ import ./recipes { Recipe, recipe_for }
 import ./riddles { Riddle, riddles_of }
 import ./solver { accepted_stacks, fitting_stacks }
 import ./stack { judge }
+import ./typing { letters_of }
 
 pub fn puzzle_at(address: Address) -> Puzzle {
   grade = address.grade

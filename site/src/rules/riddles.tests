@@ -1,4 +1,5 @@
-import ./carving { letters_of, text_of }
+import ./carving { text_of }
+import ./typing { letters_of }
 
 test "each grade has 50 words of its length, and all can be carved" {
   (grade, fewest, most) = each((Grade.easy, 3, 4), (Grade.middling, 5, 6), (Grade.hard, 7, 8))

@@ -8,9 +8,10 @@ import widgets/toasts
 import ../drawing/margin { brackets }
 import ../drawing/shapes
 import ../drawing/stone { FragmentPicture }
-import ../rules/carving { carve, letters_of }
+import ../rules/carving { carve }
 import ../rules/gift { Flaw, Gift, longest_word }
 import ../rules/ogham { Letter }
+import ../rules/typing { letters_of }
 import ../wording { describe_flaw }
 import ./annotations { Annotations }
 import ./close_button { CloseButton }
