@@ -1,5 +1,7 @@
-// The steps that page tests share.
+// The steps that page tests share. They reach the page through a tab, so app.stet is imported only
+// to tell `stet test` that it's tested.
 import test_tabs { BrowserTab, css, open_blank_tab, wait }
+import ../app
 import ./samples { moves_for, quarry_stone }
 
 pub fn open_window(query: Str, width: Int, height: Int) -> BrowserTab {
